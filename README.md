@@ -1,0 +1,3 @@
+# cookieheaders
+
+A Stet package that writes the `Set-Cookie` headers that bring a browser's cookies to a desired state.

@@ -1,0 +1,3 @@
+// Writes the Set-Cookie headers that bring a browser's cookies to a desired state.
+
+pub module
