@@ -1,0 +1,128 @@
+// Declares cookies. A browser says nothing when it drops a cookie or ignores an attribute, so
+// whatever would make it do that is refused here.
+
+// Browsers ignore an attribute with a longer value.
+const max_path_size = 1024
+
+// These two come from DNS.
+const max_domain_size = 253
+const max_label_size = 63
+
+const name_punctuation = ascii_set("!#$%&'*+-.^_`|~")
+
+pub type Lifetime =
+  | session            // Until the browser closes.
+  | lasting(Duration)  // From each time that it's set.
+  | until(Moment)
+
+// Which requests from other sites carry the cookie. `cross_site` is written as SameSite=None.
+pub type SameSite = strict | lax | cross_site
+
+pub data Attributes {
+  path: Text = "/",
+  // With none, only the host that set the cookie gets it, and not its subdomains.
+  domain: Text? = none,
+  lifetime: Lifetime = :session,
+  secure: Bool = true,
+  http_only: Bool = true,
+  same_site: SameSite = :lax,
+  partitioned: Bool = false,
+}
+
+pub table DeclarationError | message: Str {
+  invalid_name             | "a cookie's name must be an HTTP token"
+  invalid_path             | "a path must be up to 1024 visible ASCII characters, begin with / and have no ;"
+  invalid_domain           | "a domain must be an ASCII host name, with no port"
+  lifetime_too_short       | "a cookie must last for at least a second"
+  cross_site_needs_secure  | "a cross-site cookie must be secure"
+  partitioned_needs_secure | "a partitioned cookie must be secure"
+  prefix_needs_secure      | "a __Secure-, __Host- or __Http- cookie must be secure"
+  prefix_needs_http_only   | "a __Http- or __Host-Http- cookie must be HTTP-only"
+  prefix_needs_host_scope  | "a __Host- cookie must have the path / and no domain"
+}
+
+pub DeclarationError is Shown {
+  fn text(self) -> Text { @message }
+}
+
+pub type Cookie { pub readonly name: Text, pub readonly attributes: Attributes }
+  claim is_consistent(@name, @attributes)
+  claim is_one_field(@name) and is_one_field(@attributes.path)
+  claim if @attributes.domain is some(domain) { is_one_field(domain) }
+
+// Checks a cookie's name and attributes. By default it's a session cookie for the whole of one
+// host, which is Secure, HttpOnly and SameSite=Lax.
+pub fn Cookie.declare(name: Str, attributes: Attributes = Attributes {}) -> Cookie
+    fails DeclarationError {
+  claim succeeds == (malformation(name, attributes) is none and is_consistent(name, attributes))
+  claim if succeeds { result.name == name and result.attributes == attributes }
+
+  if malformation(name, attributes) is some(error) { fail error }
+  if contradiction(name, attributes) is some(error) { fail error }
+  Cookie { name, attributes }
+}
+
+// Finds a part of a declaration that's wrong by itself.
+fn malformation(name: Str, attributes: Attributes) -> DeclarationError? {
+  if not is_token(name) { return :invalid_name }
+  if not is_path(attributes.path) { return :invalid_path }
+  if attributes.domain is some(domain) and not is_domain(domain) { return :invalid_domain }
+  if attributes.lifetime is :lasting(duration) and duration < 1s { return :lifetime_too_short }
+  none
+}
+
+fn is_token(name: Str) -> Bool {
+  name.size > 0 and name.bytes.all(c => c.is_letter() or c.is_digit() or name_punctuation.has(c))
+}
+
+// A URL's path is percent-encoded, so one with any other character would match no request.
+fn is_path(path: Str) -> Bool {
+  path.starts_with("/")
+    and path.size <= max_path_size
+    and path.bytes.all(c => c is '!'..='~' and c != ';')
+}
+
+// Browsers ignore a leading dot.
+fn is_domain(domain: Str) -> Bool {
+  host = domain.trim_prefix(".")
+  domain.bytes.all(c => c.is_letter() or c.is_digit() or c is '-' | '_' | '.')
+    and host.size <= max_domain_size
+    and host.split('.').all(label => 1 <= label.size <= max_label_size)
+}
+
+// Finds two parts of a declaration that can't go together.
+fn contradiction(name: Str, attributes: Attributes) -> DeclarationError? {
+  lower_name = name.lower_ascii()
+  is_host = lower_name.starts_with("__host-")
+  is_http = lower_name.starts_with("__http-") or lower_name.starts_with("__host-http-")
+
+  if not attributes.secure {
+    if attributes.same_site is :cross_site { return :cross_site_needs_secure }
+    if attributes.partitioned { return :partitioned_needs_secure }
+    if is_host or is_http or lower_name.starts_with("__secure-") { return :prefix_needs_secure }
+  }
+
+  if is_http and not attributes.http_only { return :prefix_needs_http_only }
+  if is_host and (attributes.path != "/" or attributes.domain is not none) {
+    return :prefix_needs_host_scope
+  }
+
+  none
+}
+
+// What browsers ask of a cookie's attributes before they store it.
+spec fn is_consistent(name: Str, attributes: Attributes) -> Bool {
+  Attributes { path, domain, secure, http_only, same_site, partitioned, .. } = attributes
+  lower_name = name.lower_ascii()
+
+  (if same_site is :cross_site or partitioned { secure })
+    and (if lower_name.starts_with("__secure-") { secure })
+    and (if lower_name.starts_with("__host-") { secure and path == "/" and domain is none })
+    and (if lower_name.starts_with("__http-") { secure and http_only })
+    and (if lower_name.starts_with("__host-http-") { secure and http_only })
+}
+
+// Whether the text can go in a header without starting another attribute or another header.
+pub spec fn is_one_field(text: [u8]) -> Bool {
+  every c in text { 0x20 < c < 0x7f and c != ';' }
+}
