@@ -3,6 +3,7 @@
 pub module
 
 import ./src/declaration
+import ./src/response
 
 // A cookie's name and attributes, which have been checked. Make one with `Cookie.declare`.
 pub type Cookie = declaration.Cookie
@@ -14,3 +15,16 @@ pub type SameSite = declaration.SameSite
 
 // Why `Cookie.declare` refused a cookie.
 pub type DeclarationError = declaration.DeclarationError
+
+// What one part of an application wants: `:set(cookie, value)` or `:clear(cookie)`.
+pub type Change = response.Change
+
+// Which cookie `headers` refused, and why.
+pub type ChangeError = response.ChangeError
+pub type Reason = response.Reason
+
+// Returns the values of the Set-Cookie headers that carry out the changes. Send each as a header of
+// its own. Where several changes are to one cookie, the last wins.
+pub fn headers(changes: [Change], now: Moment) -> List<Text> fails ChangeError {
+  response.headers(changes, now)
+}

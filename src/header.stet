@@ -1,0 +1,57 @@
+// Writes the text of one Set-Cookie header.
+
+import time
+import ./declaration { Attributes, Lifetime }
+
+// The lifetime attributes that delete a cookie.
+const expired = "; Max-Age=0; Expires=Thu, 01 Jan 1970 00:00:00 GMT"
+
+// What a lifetime comes to at some moment.
+pub type Expiry =
+  | alive(Text)  // This holds the header's lifetime attributes.
+  | passed
+  | out_of_range
+
+pub fn expiry(lifetime: Lifetime, now: Moment) -> Expiry {
+  seconds = match lifetime {
+    :session => return :alive("")
+    :lasting(duration) => duration.seconds()
+    :until(deadline) => deadline.seconds() - now.seconds()
+  }
+
+  if seconds <= 0 { return :passed }
+  end = now.seconds() + seconds
+  if not 0 <= end <= time.max_millis / 1000 { return :out_of_range }
+
+  // Max-Age works even if the browser's clock is wrong, and Expires is for clients that lack it.
+  :alive("; Max-Age={seconds}; Expires={time.format_http(Moment.from_seconds(end))}")
+}
+
+pub fn setting(name: Str, content: Str, lifetime: Str, attributes: Attributes) -> Text {
+  "{name}={content}{lifetime}{scope(attributes)}{protections(attributes)}"
+}
+
+// A deletion repeats the protections too. Without them, a browser would ignore it for a name with a
+// prefix, or look for a partitioned cookie in the wrong jar.
+pub fn deletion(name: Str, attributes: Attributes) -> Text {
+  setting(name, "", expired, attributes)
+}
+
+fn scope(attributes: Attributes) -> Text {
+  var text = "; Path={attributes.path}"
+  if attributes.domain is some(domain) { text += "; Domain={domain}" }
+  text
+}
+
+fn protections(attributes: Attributes) -> Text {
+  var text: Text = match attributes.same_site {
+    :strict => "; SameSite=Strict"
+    :lax => "; SameSite=Lax"
+    :cross_site => "; SameSite=None"
+  }
+
+  if attributes.secure { text += "; Secure" }
+  if attributes.http_only { text += "; HttpOnly" }
+  if attributes.partitioned { text += "; Partitioned" }
+  text
+}

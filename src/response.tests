@@ -1,0 +1,80 @@
+const now = Moment.from_seconds(1_800_000_000)  // Fri, 15 Jan 2027 08:00:00 GMT
+const defaults = "Path=/; SameSite=Lax; Secure; HttpOnly"
+const expired = "Max-Age=0; Expires=Thu, 01 Jan 1970 00:00:00 GMT"
+
+fn cookie_with(lifetime: declaration.Lifetime) -> Cookie {
+  Cookie.declare("a", Attributes { lifetime })
+}
+
+expect headers([], now) == []
+
+test "a value is encoded, so it can't add an attribute or a header" {
+  expect headers([:set(Cookie.declare("a"), "x; Domain=evil\r\n")], now)
+    == ["a=x%3B%20Domain=evil%0D%0A; {defaults}"]
+}
+
+test "an empty value is set, and not cleared" {
+  expect headers([:set(Cookie.declare("a"), "")], now) == ["a=; {defaults}"]
+}
+
+test "a deletion has the scope and protections of the declaration" {
+  cart = Cookie.declare("cart", Attributes {
+    path: "/shop",
+    domain: "shop.example",
+    http_only: false,
+    same_site: :cross_site,
+    partitioned: true,
+  })
+
+  rest = "Path=/shop; Domain=shop.example; SameSite=None; Secure; Partitioned"
+  expect headers([:set(cart, "x")], now) == ["cart=x; {rest}"]
+  expect headers([:clear(cart)], now) == ["cart=; {expired}; {rest}"]
+}
+
+test "a cookie needn't be Secure" {
+  a = Cookie.declare("a", Attributes { secure: false, same_site: :strict })
+  expect headers([:set(a, "x")], now) == ["a=x; Path=/; SameSite=Strict; HttpOnly"]
+}
+
+test "a lifetime is written in whole seconds, and as a date" {
+  a = cookie_with(each(:lasting(1h), :lasting(1h + 999ms), :until(now + 1h)))
+  expect headers([:set(a, "x")], now + each(0s, 999ms))
+    == ["a=x; Max-Age=3600; Expires=Fri, 15 Jan 2027 09:00:00 GMT; {defaults}"]
+}
+
+test "setting a cookie whose deadline has come clears it" {
+  a = cookie_with(:until(now - each(0s, 1s, 24h * 1_000_000)))
+  expect headers([:set(a, "x")], now) == ["a=; {expired}; {defaults}"]
+}
+
+test "an expiry that no cookie date can hold is refused" {
+  last_second = Moment.from_seconds(253_402_300_799)
+  expect headers([:set(cookie_with(:until(last_second)), "x")], now)[0].contains("9999 23:59:59")
+
+  a = cookie_with(:lasting(1s))
+  expect headers([:set(a, "x")], each(last_second, Moment.epoch() - 2s)) fails ChangeError {
+    name: "a",
+    reason: :expiry_out_of_range,
+  }
+}
+
+test "the last change to each cookie wins, with its lifetime" {
+  a = cookie_with(:session)
+  b = Cookie.declare("b")
+  changes: List<Change> = [
+    :set(cookie_with(:lasting(1h)), "1"),
+    :set(b, "2"),
+    :clear(b),
+    :clear(a),
+    :set(a, "3"),
+  ]
+  expect headers(changes, now) == ["a=3; {defaults}", "b=; {expired}; {defaults}"]
+}
+
+test "two parts can't disagree on a cookie's scope or protections" {
+  other = each(Attributes { path: "/x" }, Attributes { domain: "x" }, Attributes { secure: false })
+  expect headers(
+    [:set(Cookie.declare("a"), "x"), :clear(Cookie.declare("a", other))],
+    now,
+  ) fails ChangeError { name: "a", reason: :conflicting_declarations }
+}
