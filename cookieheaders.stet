@@ -3,6 +3,7 @@
 pub module
 
 import ./src/declaration
+import ./src/request
 import ./src/response
 
 // A cookie's name and attributes, which have been checked. Make one with `Cookie.declare`.
@@ -15,6 +16,11 @@ pub type SameSite = declaration.SameSite
 
 // Why `Cookie.declare` refused a cookie.
 pub type DeclarationError = declaration.DeclarationError
+
+// The cookies of one request. Make it with `Incoming.parse`, and get values from it with `read`.
+pub type Incoming = request.Incoming
+pub type Reading = request.Reading
+pub type Repeats = request.Repeats
 
 // What one part of an application wants: `:set(cookie, value)` or `:clear(cookie)`.
 pub type Change = response.Change
