@@ -1,6 +1,8 @@
 // Declares cookies. A browser says nothing when it drops a cookie or ignores an attribute, so
 // whatever would make it do that is refused here.
 
+import ./pieces
+
 // Browsers ignore an attribute with a longer value.
 const max_path_size = 1024
 
@@ -31,6 +33,7 @@ pub data Attributes {
 
 pub table DeclarationError | message: Str {
   invalid_name             | "a cookie's name must be an HTTP token"
+  reserved_name            | "a name that ends in a dot and a number is kept for pieces"
   invalid_path             | "a path must be up to 1024 visible ASCII characters, begin with / and have no ;"
   invalid_domain           | "a domain must be an ASCII host name, with no port"
   lifetime_too_short       | "a cookie must last for at least a second"
@@ -65,6 +68,7 @@ pub fn Cookie.declare(name: Str, attributes: Attributes = Attributes {}) -> Cook
 // Finds a part of a declaration that's wrong by itself.
 fn malformation(name: Str, attributes: Attributes) -> DeclarationError? {
   if not is_token(name) { return :invalid_name }
+  if pieces.parse_piece_name(name) is not none { return :reserved_name }
   if not is_path(attributes.path) { return :invalid_path }
   if attributes.domain is some(domain) and not is_domain(domain) { return :invalid_domain }
   if attributes.lifetime is :lasting(duration) and duration < 1s { return :lifetime_too_short }

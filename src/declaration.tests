@@ -9,6 +9,11 @@ test "a name is a token" {
   expect Cookie.declare(each("", "a b", "a=b", "a;b", "a\r\nb", "é", "a,b")) fails :invalid_name
 }
 
+test "a cookie can't have the name of another's piece" {
+  expect Cookie.declare(each("a.1", "a.b.20")) fails :reserved_name
+  _ = Cookie.declare(each("a1", "a.v1", "a.0", "a.1.b"))
+}
+
 test "a path is absolute, and can't hold another attribute" {
   _ = Cookie.declare("a", Attributes { path: each("/", "/a%20b/", "/".repeat(1024)) })
 

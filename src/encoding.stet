@@ -1,9 +1,12 @@
 // Percent-encodes values, so that any text can be a cookie's value.
 
 // RFC 6265 allows visible ASCII, apart from " , ; and \. A + is escaped too, since some servers
-// read it as a space.
+// read it as a space, and so is ^, which marks the index of a split value.
 const unescaped =
-  ascii_set_where(c => c is '!'..='~' and c is not '"' | ',' | ';' | '\\' | '%' | '+')
+  ascii_set_where(c => c is '!'..='~' and c is not '"' | ',' | ';' | '\\' | '%' | '+' | '^')
+
+// Four bytes of UTF-8, all escaped.
+const max_character_size = 12
 
 pub fn encode(value: Str) -> Text {
   claim result.percent_decoded(false) == some(value.bytes)
@@ -17,6 +20,23 @@ pub fn decode(encoded: [u8]) -> Text? {
   claim if result is some(value) { encoded.percent_decoded(false) == some(value.bytes) }
 
   (try encoded.percent_decode()).into_text()
+}
+
+// Returns as many whole characters from the start of an encoded value as fit in `room` bytes. Half
+// of one would make `decodeURIComponent` throw, in any script or server that decodes every cookie.
+pub fn first_characters(encoded: Str, room: Int) -> Str {
+  require room >= max_character_size
+
+  if encoded.size <= room { return encoded }
+  var size = room
+  while size > 1 and not starts_character(encoded, size) { size -= 1 }
+  encoded[..size]
+}
+
+fn starts_character(encoded: [u8], at: Size) -> Bool {
+  is_inside_escape = encoded.get(at - 1) == '%' or encoded.get(at - 2) == '%'
+  continues_utf8 = encoded.get(at) == '%' and encoded.get(at + 1) is some('8' | '9' | 'A' | 'B')
+  not is_inside_escape and not continues_utf8
 }
 
 pub proof fn decode_undoes_encode(value: Str) {

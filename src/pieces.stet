@@ -1,0 +1,59 @@
+// How a value is spread over cookies.
+//
+// The cookie with the declared name is the head. It holds the encoded value if that fits. Otherwise
+// it holds an index, and the value is in numbered pieces:
+//
+//     cart=^2^0123456789abcdef; cart.1=first%20; cart.2=second
+//
+// Every change rewrites the head, and only the head says what to read. So a piece that's left over
+// from a longer value is never taken for part of a shorter one.
+
+import xxh
+import ./encoding
+
+// A dot and the digits of an Int.
+pub const max_suffix_size = 1 + 19
+
+// The size of the largest index. That's also enough for a suffix and any one encoded character.
+pub const min_room = 1 + 19 + 1 + checksum_size
+
+const checksum_size = 16
+
+pub data Layout { head: Text, pieces: List<Text> }
+
+pub fn piece_name(name: Str, number: Int) -> Text { "{name}.{number}" }
+
+// Returns the cookie's name and the piece's number, if `piece_name` could have written this.
+pub fn parse_piece_name(text: Str) -> (Str, Int)? {
+  (name, suffix) = text.cut_last('.')
+  number = try (try suffix).to_int()
+  if number >= 1 and piece_name(name, number) == text { (name, number) } else { none }
+}
+
+// Tells the pieces of one value from a mix of two, which a browser can hold after two responses
+// overlap. It's no defense against forgery.
+pub fn checksum(encoded: [u8]) -> Text { xxh.xxh64(encoded).hex(checksum_size) }
+
+// `room` is how many bytes the head may hold. A piece has to fit its name's suffix in that too.
+pub fn lay_out(value: Str, room: Int) -> Layout {
+  require room >= min_room
+
+  encoded = encoding.encode(value)
+  if encoded.size <= room { return Layout { head: encoded, pieces: [] } }
+  pieces = split(encoded, room)
+  Layout { head: "^{pieces.size}^{checksum(encoded)}", pieces }
+}
+
+fn split(encoded: Str, room: Int) -> List<Text> {
+  require room >= min_room
+
+  var pieces = List<Text>(), rest = encoded
+  while not rest.is_empty() {
+    suffix = piece_name("", pieces.size + 1)
+    piece = encoding.first_characters(rest, room - suffix.size)
+    pieces.push(piece)
+    rest = rest[piece.size..]
+  }
+
+  pieces
+}
