@@ -31,6 +31,9 @@ pub type Reason = response.Reason
 
 // Returns the values of the Set-Cookie headers that carry out the changes. Send each as a header of
 // its own. Where several changes are to one cookie, the last wins.
-pub fn headers(changes: [Change], now: Moment) -> List<Text> fails ChangeError {
-  response.headers(changes, now)
+//
+// None is longer than `size_limit` bytes, nor than 4096, beyond which a browser may drop a cookie.
+pub fn headers(changes: [Change], now: Moment, size_limit: Int = 4096) -> List<Text>
+    fails ChangeError {
+  response.headers(changes, now, size_limit)
 }

@@ -1,8 +1,11 @@
 // Combines the changes of one response, and turns them into headers.
 
 import ./declaration { Attributes, Cookie }
-import ./encoding
 import ./header
+import ./pieces
+
+// The largest cookie that RFC 6265 asks browsers to keep, counting its name, value and attributes.
+const browser_size_limit = 4096
 
 pub type Change = set(Cookie, Text) | clear(Cookie)
 
@@ -14,20 +17,26 @@ pub fn Change.cookie(self) -> read Cookie {
 
 pub data ChangeError { name: Text, reason: Reason }
 
-pub type Reason = conflicting_declarations | expiry_out_of_range
+pub type Reason =
+  | conflicting_declarations
+  | expiry_out_of_range
+  | limit_too_small(Int)  // This holds the smallest limit that would do.
 
 pub ChangeError is Shown {
   fn text(self) -> Text {
     match @reason {
       :conflicting_declarations => "cookie {@name} is declared in two different ways"
       :expiry_out_of_range => "cookie {@name} would expire outside the years 1970 to 9999"
+      :limit_too_small(needed) =>
+        "cookie {@name} needs headers of {needed} bytes, which is over the limit"
     }
   }
 }
 
-pub fn headers(changes: [Change], now: Moment) -> List<Text> fails ChangeError {
+pub fn headers(changes: [Change], now: Moment, size_limit: Int) -> List<Text> fails ChangeError {
+  limit = min(size_limit, browser_size_limit)
   var all = List<Text>()
-  for change in combine(changes) { all.append(headers_for(change, now)) }
+  for change in combine(changes) { all.append(headers_for(change, now, limit)) }
   all
 }
 
@@ -52,13 +61,47 @@ fn agree(a: Cookie, b: Cookie) -> Bool {
   Attributes { ..a.attributes, lifetime: b.attributes.lifetime } == b.attributes
 }
 
-fn headers_for(change: Change, now: Moment) -> List<Text> {
-  name = change.cookie().name
-  attributes = change.cookie().attributes
-  :set(_, value) = change else return [header.deletion(name, attributes)]
-  match header.expiry(attributes.lifetime, now) {
-    :alive(lifetime) => [header.setting(name, encoding.encode(value), lifetime, attributes)]
-    :passed => [header.deletion(name, attributes)]
-    :out_of_range => fail ChangeError { name, reason: :expiry_out_of_range }
+fn headers_for(change: Change, now: Moment, limit: Int) -> List<Text> {
+  cookie = change.cookie()
+  :set(_, value) = change else return clear(cookie, limit)
+  match header.expiry(cookie.attributes.lifetime, now) {
+    :alive(lifetime) => set(cookie, value, lifetime, limit)
+    :passed => clear(cookie, limit)
+    :out_of_range => fail ChangeError { name: cookie.name, reason: :expiry_out_of_range }
   }
+}
+
+fn set(cookie: Cookie, value: Str, lifetime: Str, limit: Int) -> List<Text> {
+  check_limit(cookie, lifetime, limit)
+  layout = pieces.lay_out(value, limit - overhead(cookie, lifetime))
+
+  var all: List<Text> = [header.setting(cookie.name, layout.head, lifetime, cookie.attributes)]
+  for at, piece in layout.pieces {
+    name = pieces.piece_name(cookie.name, at + 1)
+    all.push(header.setting(name, piece, lifetime, cookie.attributes))
+  }
+
+  all
+}
+
+fn clear(cookie: Cookie, limit: Int) -> List<Text> {
+  check_limit(cookie, "", limit)
+  [header.deletion(cookie.name, cookie.attributes)]
+}
+
+// The limit has to leave room to split any value and to delete any piece, even if this response
+// does neither. Otherwise a visitor's input could be what first makes it fail, or a cookie could be
+// set that can't be deleted.
+fn check_limit(cookie: Cookie, lifetime: Str, limit: Int) {
+  to_set = overhead(cookie, lifetime) + pieces.min_room
+  to_delete = header.deletion(cookie.name, cookie.attributes).size + pieces.max_suffix_size
+  needed = max(to_set, to_delete)
+  if limit < needed {
+    fail ChangeError { name: cookie.name, reason: :limit_too_small(needed) }
+  }
+}
+
+// The size of the head's header, without its content.
+fn overhead(cookie: Cookie, lifetime: Str) -> Size {
+  header.setting(cookie.name, "", lifetime, cookie.attributes).size
 }

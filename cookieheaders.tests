@@ -2,9 +2,7 @@ const now = Moment.from_seconds(1_800_000_000)  // Fri, 15 Jan 2027 08:00:00 GMT
 const defaults = "Path=/; SameSite=Lax; Secure; HttpOnly"
 const expired = "Max-Age=0; Expires=Thu, 01 Jan 1970 00:00:00 GMT"
 
-fn cookie_with(lifetime: declaration.Lifetime) -> Cookie {
-  Cookie.declare("a", Attributes { lifetime })
-}
+fn cookie_with(lifetime: Lifetime) -> Cookie { Cookie.declare("a", Attributes { lifetime }) }
 
 expect headers([], now) == []
 
@@ -77,4 +75,34 @@ test "two parts can't disagree on a cookie's scope or protections" {
     [:set(Cookie.declare("a"), "x"), :clear(Cookie.declare("a", other))],
     now,
   ) fails ChangeError { name: "a", reason: :conflicting_declarations }
+}
+
+test "a header may be exactly as large as the limit" {
+  a = Cookie.declare("a")
+  value = "x".repeat(4096 - "a=; {defaults}".size)
+  expect headers([:set(a, value)], now) == ["a={value}; {defaults}"]
+  expect headers([:set(a, value + "x")], now).size == 3
+}
+
+test "every piece has the declared attributes and the same lifetime" {
+  rest = "Max-Age=3600; Expires=Fri, 15 Jan 2027 09:00:00 GMT; {defaults}"
+  written = headers([:set(cookie_with(:lasting(1h)), "x".repeat(53))], now, rest.size + 56)
+  expect written[0].starts_with("a=^2^") and written[0].ends_with(rest)
+  expect written[1..] == ["a.1={"x".repeat(50)}; {rest}", "a.2=xxx; {rest}"]
+}
+
+test "a generous limit doesn't make a cookie that browsers would drop" {
+  written = headers([:set(Cookie.declare("a"), "x".repeat(5000))], now, Int.max_value())
+  expect written.map(line => line.size).max() == 4096
+}
+
+test "a limit that's too small is refused, whatever the change" {
+  a = Cookie.declare("a")
+  change = each(Change.set(a, "x"), Change.set(a, "😀".repeat(99)), Change.clear(a))
+  expect headers([change], now, each(Int.min_value(), 0, 111)) fails ChangeError {
+    name: "a",
+    reason: :limit_too_small(112),
+  }
+
+  expect headers([change], now, 112).all(line => line.size <= 112)
 }
