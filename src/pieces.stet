@@ -21,6 +21,8 @@ const checksum_size = 16
 
 pub data Layout { head: Text, pieces: List<Text> }
 
+pub data Index { count: Int, checksum: Text } where count >= 1
+
 pub fn piece_name(name: Str, number: Int) -> Text { "{name}.{number}" }
 
 // Returns the cookie's name and the piece's number, if `piece_name` could have written this.
@@ -33,6 +35,15 @@ pub fn parse_piece_name(text: Str) -> (Str, Int)? {
 // Tells the pieces of one value from a mix of two, which a browser can hold after two responses
 // overlap. It's no defense against forgery.
 pub fn checksum(encoded: [u8]) -> Text { xxh.xxh64(encoded).hex(checksum_size) }
+
+pub fn is_index(head: [u8]) -> Bool { head.starts_with("^") }
+
+pub fn parse_index(head: [u8]) -> Index? {
+  (digits, rest) = (try head.strip_prefix("^")).cut('^')
+  count = try digits.parse_digits(10)
+  if count == 0 { return none }
+  Index { count, checksum: try (try rest).utf8() }
+}
 
 // `room` is how many bytes the head may hold. A piece has to fit its name's suffix in that too.
 pub fn lay_out(value: Str, room: Int) -> Layout {

@@ -2,6 +2,7 @@
 
 import ./declaration { Cookie }
 import ./encoding
+import ./pieces { Index }
 
 // What to do about a name that's sent twice with different contents. That happens when another path
 // or a sibling subdomain has set it too, and the request doesn't say which one is whose.
@@ -12,8 +13,9 @@ pub type Repeats =
 pub type Reading =
   | complete(Text)
   | absent
-  | damaged    // It can't be decoded.
-  | ambiguous  // It was sent twice, with different contents.
+  | incomplete(Int)  // This holds the number of the first missing piece, or 0 if it's the index.
+  | damaged          // It can't be decoded, or its pieces don't belong together.
+  | ambiguous        // It was sent twice, with different contents.
 
 pub type Incoming { sent: Map<Text, Sent> }
 
@@ -43,9 +45,38 @@ pub fn Incoming.parse(header: [u8], repeats: Repeats = :report) -> Incoming {
 
 // Returns a cookie's value, or the reason why there's none.
 pub fn Incoming.read(self, cookie: Cookie) -> Reading {
-  head = @sent.get(cookie.name) else return :absent
-  :content(content) = head else return :ambiguous
-  decoded(content)
+  sent = @sent.get(cookie.name) else {
+    return if @piece_numbers(cookie.name).is_empty() { :absent } else { :incomplete(0) }
+  }
+
+  :content(head) = sent else return :ambiguous
+  if not pieces.is_index(head) { return decoded(head) }
+  index = pieces.parse_index(head) else return :damaged
+  @reassemble(cookie.name, index)
+}
+
+// The count comes from the client, and may be huge. This stops at the first piece that wasn't sent.
+fn Incoming.reassemble(self, name: Str, index: Index) -> Reading {
+  var encoded = List<u8>()
+  for at in 0..index.count {
+    number = at + 1
+    sent = @sent.get(pieces.piece_name(name, number)) else return :incomplete(number)
+    :content(piece) = sent else return :ambiguous
+    encoded.extend(piece)
+  }
+
+  if pieces.checksum(encoded) == index.checksum { decoded(encoded) } else { :damaged }
+}
+
+// Returns the numbers of the pieces that were sent for this name, in the order that they came.
+internal fn Incoming.piece_numbers(self, name: Str) -> List<Int> {
+  var numbers = List<Int>()
+  for sent_name, _ in @sent {
+    (owner, number) = pieces.parse_piece_name(sent_name) else continue
+    if owner == name { numbers.push(number) }
+  }
+
+  numbers
 }
 
 fn decoded(encoded: [u8]) -> Reading {

@@ -15,3 +15,30 @@ test "a name that's sent twice is ambiguous if its contents differ" {
   expect read_a(each("a=1; a=2", "a=1; a=2; a=1")) == :ambiguous
   expect Incoming.parse("a=1; a=2", :keep_first).read(Cookie.declare("a")) == :complete("1")
 }
+
+const index_of_abc = "a=^3^44bc2cf5ad770999"
+
+test "pieces are joined by number, and not in the order that they came" {
+  expect read_a("a.3=c; a.1=a; {index_of_abc}; a.2=b") == :complete("abc")
+}
+
+test "any missing piece makes a value incomplete" {
+  expect read_a("a.1=a; a.2=b; a.3=c") == :incomplete(0)
+  expect read_a("{index_of_abc}; a.2=b; a.3=c") == :incomplete(1)
+  expect read_a("{index_of_abc}; a.1=a; a.3=c") == :incomplete(2)
+  expect read_a("{index_of_abc}; a.1=a; a.2=b") == :incomplete(3)
+  expect read_a("a=^9223372036854775807^0; a.1=a") == :incomplete(2)
+}
+
+test "a leftover piece isn't part of the value" {
+  expect read_a("{index_of_abc}; a.1=a; a.2=b; a.3=c; a.4=d") == :complete("abc")
+  expect read_a("a=x; a.1=a; a.1=b") == :complete("x")
+}
+
+test "a piece of another value is noticed" {
+  expect read_a("{index_of_abc}; a.1=a; a.2=X; a.3=c") == :damaged
+  expect read_a("{index_of_abc}; a.1=a; a.2=b; a.2=X; a.3=c") == :ambiguous
+}
+
+expect read_a(each("a=^", "a=^1", "a=^0^ef46db3751d8e999", "a=^-1^0", "a=^x^0")) == :damaged
+expect read_a("a.0=x; a.01=x; a.sig=x; aa.1=x; a.b.1=x") == :absent
