@@ -30,10 +30,15 @@ pub type ChangeError = response.ChangeError
 pub type Reason = response.Reason
 
 // Returns the values of the Set-Cookie headers that carry out the changes. Send each as a header of
-// its own. Where several changes are to one cookie, the last wins.
+// its own. Where several changes are to one cookie, the last wins. Pieces in `incoming` that a
+// changed cookie no longer needs are deleted.
 //
 // None is longer than `size_limit` bytes, nor than 4096, beyond which a browser may drop a cookie.
-pub fn headers(changes: [Change], now: Moment, size_limit: Int = 4096) -> List<Text>
-    fails ChangeError {
-  response.headers(changes, now, size_limit)
+pub fn headers(
+  changes: [Change],
+  incoming: Incoming,
+  now: Moment,
+  size_limit: Int = 4096,
+) -> List<Text> fails ChangeError {
+  response.headers(changes, incoming, now, size_limit)
 }

@@ -1,18 +1,19 @@
 const now = Moment.from_seconds(1_800_000_000)  // Fri, 15 Jan 2027 08:00:00 GMT
+const no_cookies = Incoming.parse("")
 const defaults = "Path=/; SameSite=Lax; Secure; HttpOnly"
 const expired = "Max-Age=0; Expires=Thu, 01 Jan 1970 00:00:00 GMT"
 
 fn cookie_with(lifetime: Lifetime) -> Cookie { Cookie.declare("a", Attributes { lifetime }) }
 
-expect headers([], now) == []
+expect headers([], no_cookies, now) == []
 
 test "a value is encoded, so it can't add an attribute or a header" {
-  expect headers([:set(Cookie.declare("a"), "x; Domain=evil\r\n")], now)
+  expect headers([:set(Cookie.declare("a"), "x; Domain=evil\r\n")], no_cookies, now)
     == ["a=x%3B%20Domain=evil%0D%0A; {defaults}"]
 }
 
 test "an empty value is set, and not cleared" {
-  expect headers([:set(Cookie.declare("a"), "")], now) == ["a=; {defaults}"]
+  expect headers([:set(Cookie.declare("a"), "")], no_cookies, now) == ["a=; {defaults}"]
 }
 
 test "a deletion has the scope and protections of the declaration" {
@@ -25,35 +26,37 @@ test "a deletion has the scope and protections of the declaration" {
   })
 
   rest = "Path=/shop; Domain=shop.example; SameSite=None; Secure; Partitioned"
-  expect headers([:set(cart, "x")], now) == ["cart=x; {rest}"]
-  expect headers([:clear(cart)], now) == ["cart=; {expired}; {rest}"]
+  expect headers([:set(cart, "x")], no_cookies, now) == ["cart=x; {rest}"]
+  expect headers([:clear(cart)], no_cookies, now) == ["cart=; {expired}; {rest}"]
 }
 
 test "a cookie needn't be Secure" {
   a = Cookie.declare("a", Attributes { secure: false, same_site: :strict })
-  expect headers([:set(a, "x")], now) == ["a=x; Path=/; SameSite=Strict; HttpOnly"]
+  expect headers([:set(a, "x")], no_cookies, now) == ["a=x; Path=/; SameSite=Strict; HttpOnly"]
 }
 
 test "a lifetime is written in whole seconds, and as a date" {
   a = cookie_with(each(:lasting(1h), :lasting(1h + 999ms), :until(now + 1h)))
-  expect headers([:set(a, "x")], now + each(0s, 999ms))
+  expect headers([:set(a, "x")], no_cookies, now + each(0s, 999ms))
     == ["a=x; Max-Age=3600; Expires=Fri, 15 Jan 2027 09:00:00 GMT; {defaults}"]
 }
 
 test "setting a cookie whose deadline has come clears it" {
   a = cookie_with(:until(now - each(0s, 1s, 24h * 1_000_000)))
-  expect headers([:set(a, "x")], now) == ["a=; {expired}; {defaults}"]
+  expect headers([:set(a, "x")], no_cookies, now) == ["a=; {expired}; {defaults}"]
 }
 
 test "an expiry that no cookie date can hold is refused" {
   last_second = Moment.from_seconds(253_402_300_799)
-  expect headers([:set(cookie_with(:until(last_second)), "x")], now)[0].contains("9999 23:59:59")
+  expect headers([:set(cookie_with(:until(last_second)), "x")], no_cookies, now)[0]
+    .contains("9999 23:59:59")
 
   a = cookie_with(:lasting(1s))
-  expect headers([:set(a, "x")], each(last_second, Moment.epoch() - 2s)) fails ChangeError {
-    name: "a",
-    reason: :expiry_out_of_range,
-  }
+  expect headers(
+    [:set(a, "x")],
+    no_cookies,
+    each(last_second, Moment.epoch() - 2s),
+  ) fails ChangeError { name: "a", reason: :expiry_out_of_range }
 }
 
 test "the last change to each cookie wins, with its lifetime" {
@@ -66,13 +69,14 @@ test "the last change to each cookie wins, with its lifetime" {
     :clear(a),
     :set(a, "3"),
   ]
-  expect headers(changes, now) == ["a=3; {defaults}", "b=; {expired}; {defaults}"]
+  expect headers(changes, no_cookies, now) == ["a=3; {defaults}", "b=; {expired}; {defaults}"]
 }
 
 test "two parts can't disagree on a cookie's scope or protections" {
   other = each(Attributes { path: "/x" }, Attributes { domain: "x" }, Attributes { secure: false })
   expect headers(
     [:set(Cookie.declare("a"), "x"), :clear(Cookie.declare("a", other))],
+    no_cookies,
     now,
   ) fails ChangeError { name: "a", reason: :conflicting_declarations }
 }
@@ -80,29 +84,64 @@ test "two parts can't disagree on a cookie's scope or protections" {
 test "a header may be exactly as large as the limit" {
   a = Cookie.declare("a")
   value = "x".repeat(4096 - "a=; {defaults}".size)
-  expect headers([:set(a, value)], now) == ["a={value}; {defaults}"]
-  expect headers([:set(a, value + "x")], now).size == 3
+  expect headers([:set(a, value)], no_cookies, now) == ["a={value}; {defaults}"]
+  expect headers([:set(a, value + "x")], no_cookies, now).size == 3
 }
 
 test "every piece has the declared attributes and the same lifetime" {
   rest = "Max-Age=3600; Expires=Fri, 15 Jan 2027 09:00:00 GMT; {defaults}"
-  written = headers([:set(cookie_with(:lasting(1h)), "x".repeat(53))], now, rest.size + 56)
+  written =
+    headers([:set(cookie_with(:lasting(1h)), "x".repeat(53))], no_cookies, now, rest.size + 56)
   expect written[0].starts_with("a=^2^") and written[0].ends_with(rest)
   expect written[1..] == ["a.1={"x".repeat(50)}; {rest}", "a.2=xxx; {rest}"]
 }
 
 test "a generous limit doesn't make a cookie that browsers would drop" {
-  written = headers([:set(Cookie.declare("a"), "x".repeat(5000))], now, Int.max_value())
+  written = headers([:set(Cookie.declare("a"), "x".repeat(5000))], no_cookies, now, Int.max_value())
   expect written.map(line => line.size).max() == 4096
 }
 
 test "a limit that's too small is refused, whatever the change" {
   a = Cookie.declare("a")
   change = each(Change.set(a, "x"), Change.set(a, "😀".repeat(99)), Change.clear(a))
-  expect headers([change], now, each(Int.min_value(), 0, 111)) fails ChangeError {
+  expect headers([change], no_cookies, now, each(Int.min_value(), 0, 111)) fails ChangeError {
     name: "a",
     reason: :limit_too_small(112),
   }
 
-  expect headers([change], now, 112).all(line => line.size <= 112)
+  expect headers([change], no_cookies, now, 112).all(line => line.size <= 112)
+}
+
+test "shrinking to one cookie deletes every piece, under the declared scope" {
+  a = Cookie.declare("a", Attributes { path: "/shop", domain: "shop.example" })
+  rest = "Path=/shop; Domain=shop.example; SameSite=Lax; Secure; HttpOnly"
+  expect headers([:set(a, "x")], Incoming.parse("a=^2^0; a.1=x; a.2=y"), now)
+    == ["a=x; {rest}", "a.1=; {expired}; {rest}", "a.2=; {expired}; {rest}"]
+}
+
+fn deleted_names(written: [Text]) -> List<Text> {
+  written.filter(line => line.contains(expired)).map(line => "{line.cut('=').0}")
+}
+
+test "shrinking to fewer pieces deletes just the rest" {
+  incoming = Incoming.parse("a=^4^0; a.1=x; a.2=x; a.3=x; a.4=x")
+  written = headers([:set(Cookie.declare("a"), "x".repeat(5000))], incoming, now)
+  expect deleted_names(written) == ["a.3", "a.4"]
+}
+
+test "clearing deletes each stray piece once, and nobody else's cookie" {
+  incoming = Incoming.parse("a.7=x; a.7=y; a.2=; a.sig=x; a.0=x; a.01=x; A.1=x; aa.1=x; a.b.1=x")
+  expect deleted_names(headers([:clear(Cookie.declare("a"))], incoming, now)) == ["a", "a.7", "a.2"]
+}
+
+test "a client can't make a header too large, or ask for more than it sent" {
+  most = Int.max_value()
+  incoming = Incoming.parse("a=^{most}^0; a.{most}=x; a.{"9".repeat(5000)}=x")
+  written = headers([:clear(Cookie.declare("a"))], incoming, now, 112)
+  expect deleted_names(written) == ["a", "a.{most}"] and written[1].size == 112
+}
+
+test "a large value that's replaced in the same response is never written" {
+  a = Cookie.declare("a")
+  expect headers([:set(a, "x".repeat(9000)), :set(a, "y")], no_cookies, now) == ["a=y; {defaults}"]
 }

@@ -3,6 +3,7 @@
 import ./declaration { Attributes, Cookie }
 import ./header
 import ./pieces
+import ./request { Incoming }
 
 // The largest cookie that RFC 6265 asks browsers to keep, counting its name, value and attributes.
 const browser_size_limit = 4096
@@ -33,10 +34,11 @@ pub ChangeError is Shown {
   }
 }
 
-pub fn headers(changes: [Change], now: Moment, size_limit: Int) -> List<Text> fails ChangeError {
+pub fn headers(changes: [Change], incoming: Incoming, now: Moment, size_limit: Int) -> List<Text>
+    fails ChangeError {
   limit = min(size_limit, browser_size_limit)
   var all = List<Text>()
-  for change in combine(changes) { all.append(headers_for(change, now, limit)) }
+  for change in combine(changes) { all.append(headers_for(change, incoming, now, limit)) }
   all
 }
 
@@ -61,17 +63,17 @@ fn agree(a: Cookie, b: Cookie) -> Bool {
   Attributes { ..a.attributes, lifetime: b.attributes.lifetime } == b.attributes
 }
 
-fn headers_for(change: Change, now: Moment, limit: Int) -> List<Text> {
+fn headers_for(change: Change, incoming: Incoming, now: Moment, limit: Int) -> List<Text> {
   cookie = change.cookie()
-  :set(_, value) = change else return clear(cookie, limit)
+  :set(_, value) = change else return clear(cookie, incoming, limit)
   match header.expiry(cookie.attributes.lifetime, now) {
-    :alive(lifetime) => set(cookie, value, lifetime, limit)
-    :passed => clear(cookie, limit)
+    :alive(lifetime) => set(cookie, value, lifetime, incoming, limit)
+    :passed => clear(cookie, incoming, limit)
     :out_of_range => fail ChangeError { name: cookie.name, reason: :expiry_out_of_range }
   }
 }
 
-fn set(cookie: Cookie, value: Str, lifetime: Str, limit: Int) -> List<Text> {
+fn set(cookie: Cookie, value: Str, lifetime: Str, incoming: Incoming, limit: Int) -> List<Text> {
   check_limit(cookie, lifetime, limit)
   layout = pieces.lay_out(value, limit - overhead(cookie, lifetime))
 
@@ -81,12 +83,18 @@ fn set(cookie: Cookie, value: Str, lifetime: Str, limit: Int) -> List<Text> {
     all.push(header.setting(name, piece, lifetime, cookie.attributes))
   }
 
-  all
+  all + delete_pieces(cookie, incoming, layout.pieces.size)
 }
 
-fn clear(cookie: Cookie, limit: Int) -> List<Text> {
+fn clear(cookie: Cookie, incoming: Incoming, limit: Int) -> List<Text> {
   check_limit(cookie, "", limit)
-  [header.deletion(cookie.name, cookie.attributes)]
+  [header.deletion(cookie.name, cookie.attributes)] + delete_pieces(cookie, incoming, 0)
+}
+
+// Deletes the pieces that come after the first `kept`.
+fn delete_pieces(cookie: Cookie, incoming: Incoming, kept: Size) -> List<Text> {
+  stale = incoming.piece_numbers(cookie.name).filter(number => number > kept)
+  stale.map(number => header.deletion(pieces.piece_name(cookie.name, number), cookie.attributes))
 }
 
 // The limit has to leave room to split any value and to delete any piece, even if this response
