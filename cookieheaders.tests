@@ -145,3 +145,20 @@ test "a large value that's replaced in the same response is never written" {
   a = Cookie.declare("a")
   expect headers([:set(a, "x".repeat(9000)), :set(a, "y")], no_cookies, now) == ["a=y; {defaults}"]
 }
+
+test "with max_pieces, pieces that weren't sent are deleted too" {
+  a = Cookie.declare("a", Attributes { max_pieces: 3 })
+  expect deleted_names(headers([:clear(a)], no_cookies, now)) == ["a", "a.1", "a.2", "a.3"]
+
+  incoming = Incoming.parse("a.1=x; a.3=x; a.5=x")
+  expect deleted_names(headers([:set(a, "x".repeat(5000))], incoming, now)) == ["a.3", "a.5"]
+}
+
+test "a value may need max_pieces, but no more" {
+  a = Cookie.declare("a", Attributes { max_pieces: 2 })
+  expect headers([:set(a, "x".repeat(8000))], no_cookies, now).size == 3
+  expect headers([:set(a, "x".repeat(9000))], no_cookies, now) fails ChangeError {
+    name: "a",
+    reason: :too_many_pieces(3),
+  }
+}

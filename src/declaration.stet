@@ -29,6 +29,9 @@ pub data Attributes {
   http_only: Bool = true,
   same_site: SameSite = :lax,
   partitioned: Bool = false,
+  // A value that needs more pieces is refused, and each change deletes every unused piece up to
+  // this number. Declare it if the cookie may be changed by a request that doesn't carry it.
+  max_pieces: u8? = none,
 }
 
 pub table DeclarationError | message: Str {

@@ -22,6 +22,7 @@ pub type Reason =
   | conflicting_declarations
   | expiry_out_of_range
   | limit_too_small(Int)  // This holds the smallest limit that would do.
+  | too_many_pieces(Int)  // This holds the number that the value needs.
 
 pub ChangeError is Shown {
   fn text(self) -> Text {
@@ -30,6 +31,8 @@ pub ChangeError is Shown {
       :expiry_out_of_range => "cookie {@name} would expire outside the years 1970 to 9999"
       :limit_too_small(needed) =>
         "cookie {@name} needs headers of {needed} bytes, which is over the limit"
+      :too_many_pieces(needed) =>
+        "cookie {@name} needs {needed} pieces, which is over its max_pieces"
     }
   }
 }
@@ -76,6 +79,9 @@ fn headers_for(change: Change, incoming: Incoming, now: Moment, limit: Int) -> L
 fn set(cookie: Cookie, value: Str, lifetime: Str, incoming: Incoming, limit: Int) -> List<Text> {
   check_limit(cookie, lifetime, limit)
   layout = pieces.lay_out(value, limit - overhead(cookie, lifetime))
+  if cookie.attributes.max_pieces is some(most) and layout.pieces.size > most {
+    fail ChangeError { name: cookie.name, reason: :too_many_pieces(layout.pieces.size) }
+  }
 
   var all: List<Text> = [header.setting(cookie.name, layout.head, lifetime, cookie.attributes)]
   for at, piece in layout.pieces {
@@ -93,8 +99,16 @@ fn clear(cookie: Cookie, incoming: Incoming, limit: Int) -> List<Text> {
 
 // Deletes the pieces that come after the first `kept`.
 fn delete_pieces(cookie: Cookie, incoming: Incoming, kept: Size) -> List<Text> {
-  stale = incoming.piece_numbers(cookie.name).filter(number => number > kept)
+  stale = stale_numbers(cookie, incoming, kept)
   stale.map(number => header.deletion(pieces.piece_name(cookie.name, number), cookie.attributes))
+}
+
+// The browser may hold any piece up to max_pieces, whether it sent it or not. It may also have sent
+// higher ones, from before that was declared.
+fn stale_numbers(cookie: Cookie, incoming: Incoming, kept: Size) -> List<Int> {
+  presumed = Int(cookie.attributes.max_pieces else 0)
+  unused = List.filled_by(max(presumed - kept, 0), at => kept + 1 + at)
+  unused + incoming.piece_numbers(cookie.name).filter(number => number > max(kept, presumed))
 }
 
 // The limit has to leave room to split any value and to delete any piece, even if this response
