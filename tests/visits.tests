@@ -1,0 +1,159 @@
+// Plays whole visits through the model browser, using only the package's public names.
+
+import cookieheaders { Attributes, Change, Cookie, Incoming, Reading, headers }
+import ./browser { Browser }
+
+table Kind | lifetime: Duration? {
+  login    | 1h
+  cart     | none
+  widget   | 2h
+}
+
+fn declared(kind: Kind) -> Cookie {
+  match kind {
+    :login => Cookie.declare("__Host-login", Attributes { lifetime: :lasting(1h) })
+    :cart => Cookie.declare("cart", Attributes { path: "/shop", domain: "shop.example" })
+
+    // Its name begins as the cart's pieces do.
+    :widget => Cookie.declare("cart.1x", Attributes {
+      lifetime: :lasting(2h),
+      same_site: :cross_site,
+      partitioned: true,
+    })
+  }
+}
+
+type Copies = Int where 0 <= it <= 60
+data Value { text: Text, copies: Copies }
+
+fn Value.expand(self) -> Text { @text.first_chars(20).repeat(@copies) }
+
+fn Browser.request(self) -> Incoming { Incoming.parse(@cookie_header()) }
+
+fn Browser.visit(edit self, changes: [Change], limit: Int = 200) {
+  for header in headers(changes, @request(), @now, limit) {
+    expect header.size <= limit and header.bytes.all(c => c is ' '..='~')
+    @receive(header)
+  }
+}
+
+type Wish = set(Kind, Value) | clear(Kind)
+data Visit { minutes_later: u8, wishes: List<Wish>, spare_bytes: u8 }
+data Wanted { value: Text, since: Moment, limit: Int }
+
+test "the browser holds what was last asked for, and nothing else" (visits: List<Visit>) {
+  var browser = Browser {}, wanted = Map<Kind, Wanted>()
+  for visit in visits {
+    browser.wait(1m * Int(visit.minutes_later))
+    wanted.retain(
+      (kind, it) => not (kind.lifetime is some(span) and it.since + span <= browser.now)
+    )
+
+    limit = 180 + Int(visit.spare_bytes)
+    var changes = List<Change>()
+    for wish in visit.wishes {
+      match wish {
+        :set(kind, value) => {
+          changes.push(:set(declared(kind), value.expand()))
+          wanted[kind] = Wanted { value: value.expand(), since: browser.now, limit }
+        }
+        :clear(kind) => {
+          changes.push(:clear(declared(kind)))
+          _ = wanted.swap_remove(kind)
+        }
+      }
+    }
+
+    browser.visit(changes, limit)
+    expect_holds(browser, wanted)
+  }
+}
+
+fn expect_holds(browser: Browser, wanted: Map<Kind, Wanted>) {
+  incoming = browser.request()
+  for kind in Kind.all {
+    expected: Reading = if wanted.get(kind) is some(latest) {
+      :complete(latest.value)
+    } else {
+      :absent
+    }
+
+    expect incoming.read(declared(kind)) == expected
+  }
+
+  // A browser that never saw the earlier values can't hold anything stale.
+  var fresh = Browser {}
+  for kind, latest in wanted {
+    fresh.visit([:set(declared(kind), latest.value)], latest.limit)
+  }
+
+  expect Set.of(browser.jar.keys()) == Set.of(fresh.jar.keys())
+}
+
+test "a value can shrink through every size" {
+  unit = each("x", "😀", "a;é")
+  var browser = Browser {}
+  for copies in reverse 0..300 {
+    value = unit.repeat(copies)
+    browser.visit([:set(declared(:cart), value)])
+    expect_holds(browser, Map.of_pairs([
+      (Kind.cart, Wanted { value, since: browser.now, limit: 200 }),
+    ]))
+  }
+}
+
+test "whichever cookie the browser evicts, the value is incomplete" (value: Value) {
+  cart = declared(:cart)
+  var browser = Browser {}
+  browser.visit([:set(cart, value.expand() + "x".repeat(200))])
+
+  for number, identity in browser.jar.keys() {
+    var forgetful = copy browser
+    _ = forgetful.jar.swap_remove(identity)
+    expect forgetful.request().read(cart) == :incomplete(number)
+
+    forgetful.visit([:clear(cart)])
+    expect forgetful.jar.is_empty()
+  }
+}
+
+test "overlapping responses never make a value that nobody set" (turns: [Bool; 12]) {
+  cart = declared(:cart)
+  values = ["a".repeat(500), "b".repeat(each(5, 300, 700)), "c".repeat(each(5, 300, 700))]
+  var browser = Browser {}
+  browser.visit([:set(cart, values[0])])
+
+  var responses =
+    values[1..].map(value => headers([:set(cart, value)], browser.request(), browser.now, 200))
+  for turn in turns {
+    edit response = responses[if turn { 1 } else { 0 }]
+    if not response.is_empty() { browser.receive(response.remove(0)) }
+    if browser.request().read(cart) is :complete(value) { expect values.has(value) }
+  }
+}
+
+test "a request that doesn't carry the cookie can still replace it" {
+  max_pieces: u8? = each(none, 4)
+  cart = Cookie.declare("cart", Attributes { max_pieces })
+  var browser = Browser {}
+  browser.visit([:set(cart, "x".repeat(400))])
+
+  for header in headers([:set(cart, "y")], Incoming.parse(""), browser.now) {
+    browser.receive(header)
+  }
+
+  expect browser.request().read(cart) == :complete("y")
+  expect browser.jar.size == if max_pieces is none { 4 } else { 1 }
+}
+
+test "no Cookie header can make a response fail" (parts: List<(u8, List<u8>)>) {
+  starts = ["; cart=", "; cart=^", "; cart=^2^", "; cart.", "; cart.1=", "; cart.2=", ""]
+  incoming = Incoming.parse(parts.flat_map(((pick, junk)) => concat([
+    starts[Int(pick) % starts.size],
+    junk,
+  ])))
+
+  cart = declared(:cart)
+  _ = incoming.read(cart)
+  expect headers([:clear(cart)], incoming, Moment.epoch(), 180).all(header => header.size <= 180)
+}
