@@ -40,5 +40,9 @@ pub fn headers(
   now: Moment,
   size_limit: Int = 4096,
 ) -> List<Text> fails ChangeError {
+  claim if succeeds {
+    every line in result { line.size <= size_limit and line.size <= 4096 }
+  }
+
   response.headers(changes, incoming, now, size_limit)
 }

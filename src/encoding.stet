@@ -26,6 +26,8 @@ pub fn decode(encoded: [u8]) -> Text? {
 // of one would make `decodeURIComponent` throw, in any script or server that decodes every cookie.
 pub fn first_characters(encoded: Str, room: Int) -> Str {
   require room >= max_character_size
+  claim min(1, encoded.size) <= result.size <= min(room, encoded.size)
+  claim result == encoded[..result.size]
 
   if encoded.size <= room { return encoded }
   var size = room

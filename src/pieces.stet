@@ -23,12 +23,17 @@ pub data Layout { head: Text, pieces: List<Text> }
 
 pub data Index { count: Int, checksum: Text } where count >= 1
 
-pub fn piece_name(name: Str, number: Int) -> Text { "{name}.{number}" }
+pub fn piece_name(name: Str, number: Int) -> Text {
+  claim result == name + suffix(number)
+  claim if number >= 0 { suffix(number).size <= max_suffix_size }
+
+  "{name}.{number}"
+}
 
 // Returns the cookie's name and the piece's number, if `piece_name` could have written this.
 pub fn parse_piece_name(text: Str) -> (Str, Int)? {
-  (name, suffix) = text.cut_last('.')
-  number = try (try suffix).to_int()
+  (name, digits) = text.cut_last('.')
+  number = try (try digits).to_int()
   if number >= 1 and piece_name(name, number) == text { (name, number) } else { none }
 }
 
@@ -48,6 +53,7 @@ pub fn parse_index(head: [u8]) -> Index? {
 // `room` is how many bytes the head may hold. A piece has to fit its name's suffix in that too.
 pub fn lay_out(value: Str, room: Int) -> Layout {
   require room >= min_room
+  claim result.head.size <= room and all_fit(result.pieces, room)
 
   encoded = encoding.encode(value)
   if encoded.size <= room { return Layout { head: encoded, pieces: [] } }
@@ -57,14 +63,23 @@ pub fn lay_out(value: Str, room: Int) -> Layout {
 
 fn split(encoded: Str, room: Int) -> List<Text> {
   require room >= min_room
+  claim all_fit(result, room)
 
   var pieces = List<Text>(), rest = encoded
   while not rest.is_empty() {
-    suffix = piece_name("", pieces.size + 1)
-    piece = encoding.first_characters(rest, room - suffix.size)
+    decreases rest.size
+
+    suffix_size = piece_name("", pieces.size + 1).size
+    piece = encoding.first_characters(rest, room - suffix_size)
     pieces.push(piece)
     rest = rest[piece.size..]
   }
 
   pieces
+}
+
+pub spec fn suffix(number: Int) -> [u8] { "." + signed_decimal(number) }
+
+spec fn all_fit(pieces: [Text], room: Int) -> Bool {
+  every at, piece in pieces { suffix(at + 1).size + piece.size <= room }
 }

@@ -39,6 +39,8 @@ pub ChangeError is Shown {
 
 pub fn headers(changes: [Change], incoming: Incoming, now: Moment, size_limit: Int) -> List<Text>
     fails ChangeError {
+  claim if succeeds { all_fit(result, min(size_limit, browser_size_limit)) }
+
   limit = min(size_limit, browser_size_limit)
   var all = List<Text>()
   for change in combine(changes) { all.append(headers_for(change, incoming, now, limit)) }
@@ -67,6 +69,8 @@ fn agree(a: Cookie, b: Cookie) -> Bool {
 }
 
 fn headers_for(change: Change, incoming: Incoming, now: Moment, limit: Int) -> List<Text> {
+  claim if succeeds { all_fit(result, limit) }
+
   cookie = change.cookie()
   :set(_, value) = change else return clear(cookie, incoming, limit)
   match header.expiry(cookie.attributes.lifetime, now) {
@@ -77,6 +81,8 @@ fn headers_for(change: Change, incoming: Incoming, now: Moment, limit: Int) -> L
 }
 
 fn set(cookie: Cookie, value: Str, lifetime: Str, incoming: Incoming, limit: Int) -> List<Text> {
+  claim if succeeds { all_fit(result, limit) }
+
   check_limit(cookie, lifetime, limit)
   layout = pieces.lay_out(value, limit - overhead(cookie, lifetime))
   if cookie.attributes.max_pieces is some(most) and layout.pieces.size > most {
@@ -93,6 +99,8 @@ fn set(cookie: Cookie, value: Str, lifetime: Str, incoming: Incoming, limit: Int
 }
 
 fn clear(cookie: Cookie, incoming: Incoming, limit: Int) -> List<Text> {
+  claim if succeeds { all_fit(result, limit) }
+
   check_limit(cookie, "", limit)
   [header.deletion(cookie.name, cookie.attributes)] + delete_pieces(cookie, incoming, 0)
 }
@@ -126,4 +134,8 @@ fn check_limit(cookie: Cookie, lifetime: Str, limit: Int) {
 // The size of the head's header, without its content.
 fn overhead(cookie: Cookie, lifetime: Str) -> Size {
   header.setting(cookie.name, "", lifetime, cookie.attributes).size
+}
+
+spec fn all_fit(lines: [Text], limit: Int) -> Bool {
+  every line in lines { line.size <= limit }
 }
