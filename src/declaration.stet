@@ -71,7 +71,7 @@ pub fn Cookie.declare(name: Str, attributes: Attributes = Attributes {}) -> Cook
 // Finds a part of a declaration that's wrong by itself.
 fn malformation(name: Str, attributes: Attributes) -> DeclarationError? {
   if not is_token(name) { return :invalid_name }
-  if pieces.parse_piece_name(name) is not none { return :reserved_name }
+  if pieces.is_piece_name(name) { return :reserved_name }
   if not is_path(attributes.path) { return :invalid_path }
   if attributes.domain is some(domain) and not is_domain(domain) { return :invalid_domain }
   if attributes.lifetime is :lasting(duration) and duration < 1s { return :lifetime_too_short }

@@ -30,12 +30,17 @@ pub fn piece_name(name: Str, number: Int) -> Text {
   "{name}.{number}"
 }
 
-// Returns the cookie's name and the piece's number, if `piece_name` could have written this.
-pub fn parse_piece_name(text: Str) -> (Str, Int)? {
-  (name, digits) = text.cut_last('.')
-  number = try (try digits).to_int()
-  if number >= 1 and piece_name(name, number) == text { (name, number) } else { none }
+// Returns the piece's number, if `text` is the name of a piece of the cookie `name`.
+pub fn piece_number(name: Str, text: Str) -> Int? {
+  claim every number: Int {
+    (result == number) == (number >= 1 and text == name + suffix(number))
+  }
+
+  found = try (try (try text.strip_prefix(name)).strip_prefix(".")).to_int()
+  if found >= 1 and piece_name(name, found) == text { found } else { none }
 }
+
+pub fn is_piece_name(text: Str) -> Bool { piece_number(text.cut_last('.').0, text) is not none }
 
 // Tells the pieces of one value from a mix of two, which a browser can hold after two responses
 // overlap. It's no defense against forgery.

@@ -1,6 +1,7 @@
-expect parse_piece_name("a.b.12") == ("a.b", 12)
-expect parse_piece_name(each("a", "a.", "a.0", "a.01", "a.+1", "a.-1", "a.1x", "1")) is none
-expect parse_piece_name("a.9223372036854775808") is none
+expect piece_number("a.b", "a.b.12") == 12 and is_piece_name("a.b.12")
+expect piece_number("a", each("a.b.12", "aa.1", "b.1")) is none
+expect not is_piece_name(each("a", "a.", "a.0", "a.01", "a.+1", "a.-1", "a.1x", "1"))
+expect not is_piece_name("a.9223372036854775808")
 
 test "a value that just fits stays whole" {
   expect lay_out("x".repeat(40), 40) == Layout { head: "x".repeat(40), pieces: [] }

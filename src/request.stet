@@ -45,6 +45,19 @@ pub fn Incoming.parse(header: [u8], repeats: Repeats = :report) -> Incoming {
 
 // Returns a cookie's value, or the reason why there's none.
 pub fn Incoming.read(self, cookie: Cookie) -> Reading {
+  // A missing piece or index is never overlooked.
+  claim if result is :absent {
+    not @has(cookie.name) and every number: Int { not @has_piece(cookie.name, number) }
+  }
+
+  claim if not @has(cookie.name) { result is :absent | :incomplete(0) }
+  claim if @sent.get(cookie.name) is some(:content(head))
+      and pieces.parse_index(head) is some(index) {
+    if not @has_pieces(cookie.name, index.count) {
+      result is :incomplete(_) or (result is :ambiguous and @has_ambiguity())
+    }
+  }
+
   sent = @sent.get(cookie.name) else {
     return if @piece_numbers(cookie.name).is_empty() { :absent } else { :incomplete(0) }
   }
@@ -57,6 +70,15 @@ pub fn Incoming.read(self, cookie: Cookie) -> Reading {
 
 // The count comes from the client, and may be huge. This stops at the first piece that wasn't sent.
 fn Incoming.reassemble(self, name: Str, index: Index) -> Reading {
+  claim result is not :absent
+  claim if not @has_pieces(name, index.count) {
+    result is :incomplete(_) or (result is :ambiguous and @has_ambiguity())
+  }
+
+  claim if result is :incomplete(number) {
+    1 <= number <= index.count and not @has_piece(name, number)
+  }
+
   var encoded = List<u8>()
   for at in 0..index.count {
     number = at + 1
@@ -70,10 +92,11 @@ fn Incoming.reassemble(self, name: Str, index: Index) -> Reading {
 
 // Returns the numbers of the pieces that were sent for this name, in the order that they came.
 internal fn Incoming.piece_numbers(self, name: Str) -> List<Int> {
+  claim every number: Int { result.has(number) == @has_piece(name, number) }
+
   var numbers = List<Int>()
   for sent_name, _ in @sent {
-    (owner, number) = pieces.parse_piece_name(sent_name) else continue
-    if owner == name { numbers.push(number) }
+    if pieces.piece_number(name, sent_name) is some(number) { numbers.push(number) }
   }
 
   numbers
@@ -81,4 +104,20 @@ internal fn Incoming.piece_numbers(self, name: Str) -> List<Int> {
 
 fn decoded(encoded: [u8]) -> Reading {
   if encoding.decode(encoded) is some(value) { :complete(value) } else { :damaged }
+}
+
+spec fn Incoming.has(self, name: [u8]) -> Bool {
+  any sent_name, _ in @sent { sent_name == name }
+}
+
+pub spec fn Incoming.has_piece(self, name: Str, number: Int) -> Bool {
+  number >= 1 and @has(name + pieces.suffix(number))
+}
+
+spec fn Incoming.has_pieces(self, name: Str, count: Int) -> Bool {
+  every number in 1..=count { @has_piece(name, number) }
+}
+
+spec fn Incoming.has_ambiguity(self) -> Bool {
+  any _, sent in @sent { sent is :ambiguous }
 }
