@@ -28,12 +28,16 @@ pub fn expiry(lifetime: Lifetime, now: Moment) -> Expiry {
 }
 
 pub fn setting(name: Str, content: Str, lifetime: Str, attributes: Attributes) -> Text {
+  claim result == name + "=" + content + lifetime + declared(attributes)
+
   "{name}={content}{lifetime}{scope(attributes)}{protections(attributes)}"
 }
 
 // A deletion repeats the protections too. Without them, a browser would ignore it for a name with a
 // prefix, or look for a partitioned cookie in the wrong jar.
 pub fn deletion(name: Str, attributes: Attributes) -> Text {
+  claim result == deletion_of(name, attributes)
+
   setting(name, "", expired, attributes)
 }
 
@@ -54,4 +58,23 @@ fn protections(attributes: Attributes) -> Text {
   if attributes.http_only { text += "; HttpOnly" }
   if attributes.partitioned { text += "; Partitioned" }
   text
+}
+
+// How every header of a cookie ends.
+pub spec fn declared(attributes: Attributes) -> [u8] {
+  "; Path="
+    + attributes.path
+    + (if attributes.domain is some(domain) { "; Domain=" + domain } else { "" })
+    + (match attributes.same_site {
+      :strict => "; SameSite=Strict"
+      :lax => "; SameSite=Lax"
+      :cross_site => "; SameSite=None"
+    })
+    + (if attributes.secure { "; Secure" } else { "" })
+    + (if attributes.http_only { "; HttpOnly" } else { "" })
+    + (if attributes.partitioned { "; Partitioned" } else { "" })
+}
+
+pub spec fn deletion_of(name: [u8], attributes: Attributes) -> [u8] {
+  name + "=; Max-Age=0; Expires=Thu, 01 Jan 1970 00:00:00 GMT" + declared(attributes)
 }

@@ -39,18 +39,49 @@ pub ChangeError is Shown {
 
 pub fn headers(changes: [Change], incoming: Incoming, now: Moment, size_limit: Int) -> List<Text>
     fails ChangeError {
-  claim if succeeds { all_fit(result, min(size_limit, browser_size_limit)) }
+  claim if succeeds {
+    every line in result {
+      any change in changes { is_for(line, change.cookie()) }
+    }
+  }
+
+  // No piece of a changed cookie stays as it was.
+  claim if succeeds {
+    every at, change in changes {
+      if is_last(changes, at) { covers_every_piece(result, change.cookie(), incoming) }
+    }
+  }
 
   limit = min(size_limit, browser_size_limit)
+  combined = combine(changes)
   var all = List<Text>()
-  for change in combine(changes) { all.append(headers_for(change, incoming, now, limit)) }
+  for at, change in combined {
+    invariant every done in combined[..at] { covers_every_piece(all, done.cookie(), incoming) }
+
+    all.append(headers_for(change, incoming, now, limit))
+  }
+
   all
 }
 
 // Keeps the last change to each cookie, in the order in which the cookies were first changed.
 fn combine(changes: [Change]) -> List<Change> {
+  claim if succeeds {
+    every kept in result { changes.has(kept) }
+  }
+
+  claim if succeeds {
+    every at, change in changes {
+      if is_last(changes, at) { result.has(change) }
+    }
+  }
+
   var latest = Map<Text, Change>()
-  for change in changes {
+  for at, change in changes {
+    invariant every done in 0..at {
+      if is_last(changes, done) { latest.get(changes[done].cookie().name) == changes[done] }
+    }
+
     cookie = change.cookie()
     if latest.get(cookie.name) is some(earlier) and not agree(earlier.cookie(), cookie) {
       fail ChangeError { name: cookie.name, reason: :conflicting_declarations }
@@ -69,6 +100,11 @@ fn agree(a: Cookie, b: Cookie) -> Bool {
 }
 
 fn headers_for(change: Change, incoming: Incoming, now: Moment, limit: Int) -> List<Text> {
+  claim if succeeds { covers_every_piece(result, change.cookie(), incoming) }
+  claim if succeeds {
+    every line in result { is_for(line, change.cookie()) }
+  }
+
   claim if succeeds { all_fit(result, limit) }
 
   cookie = change.cookie()
@@ -81,6 +117,17 @@ fn headers_for(change: Change, incoming: Incoming, now: Moment, limit: Int) -> L
 }
 
 fn set(cookie: Cookie, value: Str, lifetime: Str, incoming: Incoming, limit: Int) -> List<Text> {
+  claim if succeeds { covers_every_piece(result, cookie, incoming) }
+  claim if succeeds {
+    every line in result { is_for(line, cookie) }
+  }
+
+  // The head and each piece are set, and the remaining headers delete the pieces after those.
+  claim if succeeds {
+    kept = pieces.lay_out(value, limit - overhead(cookie, lifetime)).pieces.size
+    result.size > kept and deletes_the_rest(result[kept + 1..], cookie, incoming, kept)
+  }
+
   claim if succeeds { all_fit(result, limit) }
 
   check_limit(cookie, lifetime, limit)
@@ -91,6 +138,10 @@ fn set(cookie: Cookie, value: Str, lifetime: Str, incoming: Incoming, limit: Int
 
   var all: List<Text> = [header.setting(cookie.name, layout.head, lifetime, cookie.attributes)]
   for at, piece in layout.pieces {
+    invariant every line in all { is_for(line, cookie) }
+    invariant all.size == at + 1
+      and every number in 1..=at { names_piece(all[number], cookie, number) }
+
     name = pieces.piece_name(cookie.name, at + 1)
     all.push(header.setting(name, piece, lifetime, cookie.attributes))
   }
@@ -99,6 +150,17 @@ fn set(cookie: Cookie, value: Str, lifetime: Str, incoming: Incoming, limit: Int
 }
 
 fn clear(cookie: Cookie, incoming: Incoming, limit: Int) -> List<Text> {
+  claim if succeeds { covers_every_piece(result, cookie, incoming) }
+  claim if succeeds {
+    every line in result { is_for(line, cookie) }
+  }
+
+  claim if succeeds {
+    result.size > 0
+      and result[0] == header.deletion_of(cookie.name, cookie.attributes)
+      and deletes_the_rest(result[1..], cookie, incoming, 0)
+  }
+
   claim if succeeds { all_fit(result, limit) }
 
   check_limit(cookie, "", limit)
@@ -107,6 +169,9 @@ fn clear(cookie: Cookie, incoming: Incoming, limit: Int) -> List<Text> {
 
 // Deletes the pieces that come after the first `kept`.
 fn delete_pieces(cookie: Cookie, incoming: Incoming, kept: Size) -> List<Text> {
+  claim every line in result { is_for(line, cookie) }
+  claim deletes_the_rest(result, cookie, incoming, kept)
+
   stale = stale_numbers(cookie, incoming, kept)
   stale.map(number => header.deletion(pieces.piece_name(cookie.name, number), cookie.attributes))
 }
@@ -114,8 +179,13 @@ fn delete_pieces(cookie: Cookie, incoming: Incoming, kept: Size) -> List<Text> {
 // The browser may hold any piece up to max_pieces, whether it sent it or not. It may also have sent
 // higher ones, from before that was declared.
 fn stale_numbers(cookie: Cookie, incoming: Incoming, kept: Size) -> List<Int> {
+  claim every number: Int {
+    result.has(number) == (number > kept and may_hold(cookie, incoming, number))
+  }
+
   presumed = Int(cookie.attributes.max_pieces else 0)
   unused = List.filled_by(max(presumed - kept, 0), at => kept + 1 + at)
+  prove every number in kept + 1..=presumed { unused[number - kept - 1] == number }
   unused + incoming.piece_numbers(cookie.name).filter(number => number > max(kept, presumed))
 }
 
@@ -138,4 +208,53 @@ fn overhead(cookie: Cookie, lifetime: Str) -> Size {
 
 spec fn all_fit(lines: [Text], limit: Int) -> Bool {
   every line in lines { line.size <= limit }
+}
+
+spec fn is_last(changes: [Change], at: Int) -> Bool {
+  0 <= at < changes.size and every later in at + 1..changes.size {
+    changes[later].cookie().name != changes[at].cookie().name
+  }
+}
+
+// Whether the header names this cookie or one of its pieces, with the declared scope and
+// protections.
+spec fn is_for(line: Str, cookie: Cookie) -> Bool {
+  line.ends_with(header.declared(cookie.attributes))
+    and (line.starts_with(cookie.name + "=")
+      or any number: Int { number >= 1 and names_piece(line, cookie, number) })
+}
+
+spec fn may_hold(cookie: Cookie, incoming: Incoming, number: Int) -> Bool {
+  incoming.has_piece(cookie.name, number)
+    or (cookie.attributes.max_pieces is some(most) and number <= most)
+}
+
+// Whether the headers delete every piece after `kept` that the browser may hold, and do nothing
+// else.
+spec fn deletes_the_rest(lines: [Text], cookie: Cookie, incoming: Incoming, kept: Int) -> Bool {
+  (every number: Int {
+    if number > kept and may_hold(cookie, incoming, number) {
+      any line in lines { deletes_piece(line, cookie, number) }
+    }
+  })
+    and every line in lines {
+      any number: Int { number > kept and deletes_piece(line, cookie, number) }
+    }
+}
+
+spec fn deletes_piece(line: Str, cookie: Cookie, number: Int) -> Bool {
+  line == header.deletion_of(cookie.name + pieces.suffix(number), cookie.attributes)
+}
+
+spec fn names_piece(line: Str, cookie: Cookie, number: Int) -> Bool {
+  line.starts_with(cookie.name + pieces.suffix(number) + "=")
+}
+
+// Whether each piece that the browser may hold is either rewritten or deleted.
+spec fn covers_every_piece(lines: [Text], cookie: Cookie, incoming: Incoming) -> Bool {
+  every number: Int {
+    if number >= 1 and may_hold(cookie, incoming, number) {
+      any line in lines { names_piece(line, cookie, number) }
+    }
+  }
 }
