@@ -2,6 +2,9 @@
 
 pub module
 
+// Much of the input comes from a client.
+must only panic explicitly
+
 import ./src/declaration
 import ./src/request
 import ./src/response

@@ -9,6 +9,7 @@ const unescaped =
 const max_character_size = 12
 
 pub fn encode(value: Str) -> Text {
+  claim every c in result { 0x20 < c < 0x7f and c is not '"' | ',' | ';' | '\\' | '^' }
   claim result.percent_decoded(false) == some(value.bytes)
 
   value.percent_encode(unescaped)
@@ -26,6 +27,7 @@ pub fn decode(encoded: [u8]) -> Text? {
 // of one would make `decodeURIComponent` throw, in any script or server that decodes every cookie.
 pub fn first_characters(encoded: Str, room: Int) -> Str {
   require room >= max_character_size
+  proved require encoded.bytes.is_ascii()
   claim min(1, encoded.size) <= result.size <= min(room, encoded.size)
   claim result == encoded[..result.size]
 

@@ -11,13 +11,16 @@
 import xxh
 import ./encoding
 
-// A dot and the digits of an Int.
-pub const max_suffix_size = 1 + 19
-
-// The size of the largest index. That's also enough for a suffix and any one encoded character.
-pub const min_room = 1 + 19 + 1 + checksum_size
+// Of an Int.
+const max_digits = 19
 
 const checksum_size = 16
+
+// A dot and a number.
+pub const max_suffix_size = 1 + max_digits
+
+// The size of the largest index. That's also enough for a suffix and any one encoded character.
+pub const min_room = 1 + max_digits + 1 + checksum_size
 
 pub data Layout { head: Text, pieces: List<Text> }
 
@@ -46,6 +49,20 @@ pub fn is_piece_name(text: Str) -> Bool { piece_number(text.cut_last('.').0, tex
 // overlap. It's no defense against forgery.
 pub fn checksum(encoded: [u8]) -> Text { xxh.xxh64(encoded).hex(checksum_size) }
 
+fn Index.write(self) -> Text {
+  claim result.size <= 1 + max_digits + 1 + @checksum.size
+  claim is_index(result) and parse_index(result) == self
+
+  proof number_reads_back(@count, 0)
+  text = "^{@count}^{@checksum}"
+  prove text[1..] == decimal(@count) + "^" + @checksum
+  prove not decimal(@count).has('^')
+  prove text.bytes[1..].cut('^').0 == decimal(@count)
+  prove text.bytes[1..].cut('^').1 == some(@checksum.bytes)
+  prove is_utf8(@checksum.bytes)
+  text
+}
+
 pub fn is_index(head: [u8]) -> Bool { head.starts_with("^") }
 
 pub fn parse_index(head: [u8]) -> Index? {
@@ -58,20 +75,33 @@ pub fn parse_index(head: [u8]) -> Index? {
 // `room` is how many bytes the head may hold. A piece has to fit its name's suffix in that too.
 pub fn lay_out(value: Str, room: Int) -> Layout {
   require room >= min_room
+  claim if result.pieces.is_empty() {
+    not is_index(result.head)
+  } else {
+    parse_index(result.head) is some(index)
+      and index.count == result.pieces.size
+      and index.checksum == checksum(encoding.encode(value))
+  }
+
+  claim encoding.encode(value)
+    == if result.pieces.is_empty() { result.head } else { result.pieces.join("") }
   claim result.head.size <= room and all_fit(result.pieces, room)
 
   encoded = encoding.encode(value)
   if encoded.size <= room { return Layout { head: encoded, pieces: [] } }
   pieces = split(encoded, room)
-  Layout { head: "^{pieces.size}^{checksum(encoded)}", pieces }
+  Layout { head: Index { count: pieces.size, checksum: checksum(encoded) }.write(), pieces }
 }
 
 fn split(encoded: Str, room: Int) -> List<Text> {
   require room >= min_room
+  proved require encoded.bytes.is_ascii()
+  claim result.join("") == encoded
   claim all_fit(result, room)
 
   var pieces = List<Text>(), rest = encoded
   while not rest.is_empty() {
+    invariant pieces.join("") + rest == encoded
     decreases rest.size
 
     suffix_size = piece_name("", pieces.size + 1).size

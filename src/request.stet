@@ -70,6 +70,17 @@ pub fn Incoming.read(self, cookie: Cookie) -> Reading {
 
 // The count comes from the client, and may be huge. This stops at the first piece that wasn't sent.
 fn Incoming.reassemble(self, name: Str, index: Index) -> Reading {
+  claim every parts: List<Text> {
+    if parts.size == index.count and @holds_pieces(name, parts) {
+      every value: Text {
+        if parts.join("") == encoding.encode(value)
+            and index.checksum == pieces.checksum(encoding.encode(value)) {
+          result == :complete(value)
+        }
+      }
+    }
+  }
+
   claim result is not :absent
   claim if not @has_pieces(name, index.count) {
     result is :incomplete(_) or (result is :ambiguous and @has_ambiguity())
@@ -81,6 +92,12 @@ fn Incoming.reassemble(self, name: Str, index: Index) -> Reading {
 
   var encoded = List<u8>()
   for at in 0..index.count {
+    invariant every parts: List<Text> {
+      if parts.size == index.count and @holds_pieces(name, parts) {
+        encoded == parts[..at].join("")
+      }
+    }
+
     number = at + 1
     sent = @sent.get(pieces.piece_name(name, number)) else return :incomplete(number)
     :content(piece) = sent else return :ambiguous
@@ -104,6 +121,24 @@ internal fn Incoming.piece_numbers(self, name: Str) -> List<Int> {
 
 fn decoded(encoded: [u8]) -> Reading {
   if encoding.decode(encoded) is some(value) { :complete(value) } else { :damaged }
+}
+
+// If a value's head and pieces come back, so does the value, whatever else was sent.
+pub proof fn read_undoes_lay_out(incoming: Incoming, cookie: Cookie, value: Text, room: Int) {
+  require room >= pieces.min_room
+  require incoming.holds(cookie.name, pieces.lay_out(value, room).head)
+  require incoming.holds_pieces(cookie.name, pieces.lay_out(value, room).pieces)
+  claim incoming.read(cookie) == :complete(value)
+}
+
+spec fn Incoming.holds(self, name: [u8], expected: Str) -> Bool {
+  any sent_name, sent in @sent {
+    sent_name == name and sent is :content(content) and content == expected
+  }
+}
+
+spec fn Incoming.holds_pieces(self, name: Str, parts: [Text]) -> Bool {
+  every at, part in parts { @holds(name + pieces.suffix(at + 1), part) }
 }
 
 spec fn Incoming.has(self, name: [u8]) -> Bool {
