@@ -45,6 +45,4 @@ fn starts_character(encoded: [u8], at: Size) -> Bool {
 
 pub proof fn decode_undoes_encode(value: Str) {
   claim decode(encode(value)) is some(decoded) and decoded == value
-
-  prove is_utf8(value.bytes)
 }

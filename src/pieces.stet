@@ -11,7 +11,7 @@
 import xxh
 import ./encoding
 
-// Of an Int.
+// The most digits that an Int has.
 const max_digits = 19
 
 const checksum_size = 16
@@ -56,10 +56,6 @@ fn Index.write(self) -> Text {
   proof number_reads_back(@count, 0)
   text = "^{@count}^{@checksum}"
   prove text[1..] == decimal(@count) + "^" + @checksum
-  prove not decimal(@count).has('^')
-  prove text.bytes[1..].cut('^').0 == decimal(@count)
-  prove text.bytes[1..].cut('^').1 == some(@checksum.bytes)
-  prove is_utf8(@checksum.bytes)
   text
 }
 

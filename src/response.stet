@@ -39,6 +39,7 @@ pub ChangeError is Shown {
 
 pub fn headers(changes: [Change], incoming: Incoming, now: Moment, size_limit: Int) -> List<Text>
     fails ChangeError {
+  claim if succeeds { all_fit(result, min(size_limit, browser_size_limit)) }
   claim if succeeds {
     every line in result {
       any change in changes { is_for(line, change.cookie()) }
@@ -138,7 +139,6 @@ fn set(cookie: Cookie, value: Str, lifetime: Str, incoming: Incoming, limit: Int
 
   var all: List<Text> = [header.setting(cookie.name, layout.head, lifetime, cookie.attributes)]
   for at, piece in layout.pieces {
-    invariant every line in all { is_for(line, cookie) }
     invariant all.size == at + 1
       and every number in 1..=at { names_piece(all[number], cookie, number) }
 
