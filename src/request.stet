@@ -53,9 +53,7 @@ pub fn Incoming.read(self, cookie: Cookie) -> Reading {
   claim if not @has(cookie.name) { result is :absent | :incomplete(0) }
   claim if @sent.get(cookie.name) is some(:content(head))
       and pieces.parse_index(head) is some(index) {
-    if not @has_pieces(cookie.name, index.count) {
-      result is :incomplete(_) or (result is :ambiguous and @has_ambiguity())
-    }
+    if not @has_pieces(cookie.name, index.count) { result is :incomplete(_) }
   }
 
   sent = @sent.get(cookie.name) else {
@@ -82,28 +80,29 @@ fn Incoming.reassemble(self, name: Str, index: Index) -> Reading {
   }
 
   claim result is not :absent
-  claim if not @has_pieces(name, index.count) {
-    result is :incomplete(_) or (result is :ambiguous and @has_ambiguity())
-  }
+  claim if not @has_pieces(name, index.count) { result is :incomplete(_) }
 
   claim if result is :incomplete(number) {
     1 <= number <= index.count and not @has_piece(name, number)
   }
 
-  var encoded = List<u8>()
+  var encoded = List<u8>(), is_ambiguous = false
   for at in 0..index.count {
     invariant every parts: List<Text> {
       if parts.size == index.count and @holds_pieces(name, parts) {
-        encoded == parts[..at].join("")
+        encoded == parts[..at].join("") and not is_ambiguous
       }
     }
 
     number = at + 1
     sent = @sent.get(pieces.piece_name(name, number)) else return :incomplete(number)
-    :content(piece) = sent else return :ambiguous
-    encoded.extend(piece)
+    match sent {
+      :content(piece) => encoded.extend(piece)
+      :ambiguous => is_ambiguous = true
+    }
   }
 
+  if is_ambiguous { return :ambiguous }
   if pieces.checksum(encoded) == index.checksum { decoded(encoded) } else { :damaged }
 }
 
@@ -151,8 +150,4 @@ pub spec fn Incoming.has_piece(self, name: Str, number: Int) -> Bool {
 
 spec fn Incoming.has_pieces(self, name: Str, count: Int) -> Bool {
   every number in 1..=count { @has_piece(name, number) }
-}
-
-spec fn Incoming.has_ambiguity(self) -> Bool {
-  any _, sent in @sent { sent is :ambiguous }
 }

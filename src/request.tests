@@ -27,6 +27,7 @@ test "any missing piece makes a value incomplete" {
   expect read_a("{index_of_abc}; a.2=b; a.3=c") == :incomplete(1)
   expect read_a("{index_of_abc}; a.1=a; a.3=c") == :incomplete(2)
   expect read_a("{index_of_abc}; a.1=a; a.2=b") == :incomplete(3)
+  expect read_a("{index_of_abc}; a.1=a; a.1=X; a.2=b") == :incomplete(3)
   expect read_a("a=^9223372036854775807^0; a.1=a") == :incomplete(2)
 }
 
