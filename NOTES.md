@@ -17,3 +17,18 @@
    never passed off as the value.
 6. Contradictory attributes are refused, and no name, path, domain or value can smuggle one in.
 7. A cookie that nobody changed is left alone.
+
+## Other rules
+- Setting a cookie whose `:until` deadline has come clears it. Setting an empty value doesn't.
+- Lifetimes are written in whole seconds, as both Max-Age and Expires. One of over 400 days is
+  written as given, though browsers shorten it.
+- A size limit above 4096 acts as 4096, since browsers may drop larger cookies.
+- Whether a limit is too small depends on neither the value nor the request's cookies.
+- Headers come in the order in which their cookies were first changed. For each cookie, the declared
+  name comes first, then its pieces, then the deletions.
+- Every change writes its headers, even if the request already had that value or lacked the cookie.
+- A name that's sent twice with different contents reads as `:ambiguous`, unless the caller passes
+  `:keep_first` to `Incoming.parse`. A missing piece is reported before an ambiguous piece.
+- Pieces with no index read as `:incomplete(0)`.
+- A domain is written and compared as it's spelled. One call can't change a name under two scopes, so
+  to move a cookie, clear the old declaration in one call of `headers` and set the new in another.
