@@ -72,13 +72,56 @@ test "the last change to each cookie wins, with its lifetime" {
   expect headers(changes, no_cookies, now) == ["a=3; {defaults}", "b=; {expired}; {defaults}"]
 }
 
-test "two parts can't disagree on a cookie's scope or protections" {
-  other = each(Attributes { path: "/x" }, Attributes { domain: "x" }, Attributes { secure: false })
-  expect headers(
-    [:set(Cookie.declare("a"), "x"), :clear(Cookie.declare("a", other))],
-    no_cookies,
-    now,
-  ) fails ChangeError { name: "a", reason: :conflicting_declarations }
+// Each of the later ones differs from the first in just one attribute.
+const variations: List<Attributes> = [
+  Attributes {},
+  Attributes { path: "/x" },
+  Attributes { path: "/X" },
+  Attributes { domain: "x" },
+  Attributes { domain: "y" },
+  Attributes { secure: false },
+  Attributes { http_only: false },
+  Attributes { same_site: :strict },
+  Attributes { same_site: :cross_site },
+  Attributes { partitioned: true },
+  Attributes { max_pieces: 0 },
+  Attributes { max_pieces: 1 },
+]
+
+test "two parts can't disagree on a cookie's scope, protections or max_pieces" {
+  first = Cookie.declare("a", each(variations))
+  between = Change.set(Cookie.declare("b"), "x")
+  for attributes in variations {
+    second = Cookie.declare("a", attributes)
+    for earlier in [Change.set(first, "x"), :clear(first)] {
+      for later in [Change.set(second, "x"), :clear(second)] {
+        changes = [earlier, between, later]
+        if attributes == first.attributes {
+          expect headers(changes, no_cookies, now) == headers([later, between], no_cookies, now)
+        } else {
+          expect headers(changes, no_cookies, now) fails ChangeError {
+            name: "a",
+            reason: :conflicting_declarations,
+          }
+        }
+      }
+    }
+  }
+}
+
+test "a disagreement is refused even if a later change replaces it" {
+  a = Cookie.declare("a")
+  exposed = Cookie.declare("a", Attributes { http_only: false })
+  changes: List<Change> = [:set(a, "x"), :set(exposed, "y"), :set(a, "z")]
+  expect headers(changes, no_cookies, now) fails ChangeError {
+    name: "a",
+    reason: :conflicting_declarations,
+  }
+}
+
+test "names that differ only in case are different cookies" {
+  changes: List<Change> = [:set(Cookie.declare("a"), "x"), :clear(Cookie.declare("A"))]
+  expect headers(changes, no_cookies, now) == ["a=x; {defaults}", "A=; {expired}; {defaults}"]
 }
 
 test "a header may be exactly as large as the limit" {
