@@ -2,11 +2,15 @@
 // package.
 
 // A header replaces a stored cookie only if all of these match.
-pub data Identity { name: Text, domain: Text?, path: Text?, is_partitioned: Bool }
+pub data Identity { name: Text, scope: Scope, is_partitioned: Bool }
+pub data Scope { domain: Text, is_host_only: Bool, path: Text }
 pub data Stored { value: Text, expires: Moment? }
 
 pub data Browser {
   now: Moment = Moment.from_seconds(1_800_000_000),
+  // Where its requests go, and its responses come from.
+  host: Text = "shop.example",
+  path: Text = "/shop/cart",
   jar: Map<Identity, Stored> = Map(),
 }
 
@@ -21,16 +25,31 @@ pub fn Browser.receive(edit self, header: Str) {
   }
 
   if header.size > 4096 or not is_acceptable(name, attributes) { return }
-  identity = Identity {
-    name,
-    domain: attributes.get("domain"),
-    path: attributes.get("path"),
-    is_partitioned: attributes.has("partitioned"),
-  }
+  scope = @scope_of(attributes)
+  if not scope.has_host(@host) { return }
 
+  identity = Identity { name, scope, is_partitioned: attributes.has("partitioned") }
   expires = attributes.get("max-age")?.to_int().map(seconds => @now + 1s * seconds)
   @jar[identity] = Stored { value: value else panic("a header has no ="), expires }
   @wait(0s)
+}
+
+// What a header leaves out comes from the page that sent it.
+fn Browser.scope_of(self, attributes: Map<Text, Text>) -> Scope {
+  folder = @path.cut_last('/').0
+  Scope {
+    domain: (attributes.get("domain") else @host).trim_prefix(".").lower_ascii(),
+    is_host_only: not attributes.has("domain"),
+    path: attributes.get("path") else if folder.is_empty() { "/" } else { folder },
+  }
+}
+
+fn Scope.has_host(self, host: Str) -> Bool {
+  host == @domain or (not @is_host_only and host.ends_with(".{@domain}"))
+}
+
+fn Scope.has_path(self, path: Str) -> Bool {
+  path == @path or path.starts_with("{@path.trim_suffix("/")}/")
 }
 
 fn is_acceptable(name: Str, attributes: Map<Text, Text>) -> Bool {
@@ -48,7 +67,24 @@ pub fn Browser.wait(edit self, duration: Duration) {
   @jar.retain((_, stored) => not (stored.expires is some(end) and end <= now))
 }
 
-// The Cookie header of a request that's within every cookie's scope.
+// The cookies whose scope has the current page: longer paths first, and then older cookies.
 pub fn Browser.cookie_header(self) -> Text {
-  @jar.map((identity, stored) => "{identity.name}={stored.value}").join("; ")
+  @jar.entry_list()
+    .filter(entry => entry.key.scope.has_host(@host) and entry.key.scope.has_path(@path))
+    .sorted_by(entry => -entry.key.scope.path.size)
+    .map(entry => "{entry.key.name}={entry.value.value}")
+    .join("; ")
+}
+
+test "the model sends a cookie only within its scope" {
+  var browser = Browser {}
+  browser.receive("a=host; Path=/")
+  browser.receive("a=domain; Path=/; Domain=.Shop.Example")
+  browser.receive("a=folder")
+  browser.receive("a=foreign; Path=/; Domain=workshop.example")
+
+  expect browser.cookie_header() == "a=folder; a=host; a=domain"
+  expect Browser { ..browser, path: "/shopping" }.cookie_header() == "a=host; a=domain"
+  expect Browser { ..browser, host: "eu.shop.example" }.cookie_header() == "a=domain"
+  expect Browser { ..browser, host: "workshop.example" }.cookie_header() == ""
 }
