@@ -56,6 +56,20 @@ pub fn Incoming.read(self, cookie: Cookie) -> Reading {
     if not @has_pieces(cookie.name, index.count) { result is :incomplete(_) }
   }
 
+  // A value is the whole of its head, or else the whole of the pieces that match its index.
+  claim if result is :complete(value) {
+    @sent.get(cookie.name) is some(:content(head))
+      and if head.starts_with("^") {
+        pieces.parse_index(head) is some(index) and any encoded: List<u8> {
+          @joined(cookie.name, index.count) == some(encoded)
+            and pieces.checksum(encoded) == index.checksum
+            and encoded.percent_decoded(false) == some(value.bytes)
+        }
+      } else {
+        head.percent_decoded(false) == some(value.bytes)
+      }
+  }
+
   sent = @sent.get(cookie.name) else {
     return if @piece_numbers(cookie.name).is_empty() { :absent } else { :incomplete(0) }
   }
@@ -86,8 +100,17 @@ fn Incoming.reassemble(self, name: Str, index: Index) -> Reading {
     1 <= number <= index.count and not @has_piece(name, number)
   }
 
+  claim if result is :complete(value) {
+    any joined: List<u8> {
+      @joined(name, index.count) == some(joined)
+        and pieces.checksum(joined) == index.checksum
+        and joined.percent_decoded(false) == some(value.bytes)
+    }
+  }
+
   var encoded = List<u8>(), is_ambiguous = false
   for at in 0..index.count {
+    invariant is_ambiguous or @joined(name, at) == some(encoded)
     invariant every parts: List<Text> {
       if parts.size == index.count and @holds_pieces(name, parts) {
         encoded == parts[..at].join("") and not is_ambiguous
@@ -134,6 +157,17 @@ spec fn Incoming.holds(self, name: [u8], expected: Str) -> Bool {
   any sent_name, sent in @sent {
     sent_name == name and sent is :content(content) and content == expected
   }
+}
+
+// What was sent under this name. It's none if nothing was, or if that's ambiguous.
+spec fn Incoming.content(self, name: [u8]) -> [u8]? {
+  if @sent.get(name) is some(:content(content)) { content } else { none }
+}
+
+// The first `count` pieces, end to end. It's none unless they all have a content.
+spec fn Incoming.joined(self, name: Str, count: Int) -> [u8]? {
+  if count <= 0 { return some([]) }
+  (try @joined(name, count - 1)) + (try @content(name + pieces.suffix(count)))
 }
 
 spec fn Incoming.holds_pieces(self, name: Str, parts: [Text]) -> Bool {
