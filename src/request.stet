@@ -24,8 +24,18 @@ type Sent = content(List<u8>) | ambiguous
 // Parses the value of a Cookie header. Pass "" if there's none, and join several with "; ". It
 // never fails, since a cookie that someone else wrote badly mustn't hide the others.
 pub fn Incoming.parse(header: [u8], repeats: Repeats = :report) -> Incoming {
+  // No cookie is overlooked, and none is made up.
+  claim every name: Text {
+    sums_up(result.sent.get(name), contents_in(header.parts(';'), name), repeats)
+  }
+
   var sent = Map<Text, Sent>()
+  spec var done = List<List<u8>>()
   for pair in header.split(';') {
+    invariant done + _rest.remaining() == header.parts(';')
+    invariant every other: Text { sums_up(sent.get(other), contents_in(done, other), repeats) }
+
+    spec done = done + [pair]
     (before, after) = pair.cut('=')
 
     // A cookie with no name, or one that isn't text, can't be one that was declared.
@@ -151,6 +161,27 @@ pub proof fn read_undoes_lay_out(incoming: Incoming, cookie: Cookie, value: Text
   require incoming.holds(cookie.name, pieces.lay_out(value, room).head)
   require incoming.holds_pieces(cookie.name, pieces.lay_out(value, room).pieces)
   claim incoming.read(cookie) == :complete(value)
+}
+
+// The contents of the `name=content` pairs that have this name, in order.
+spec fn contents_in(pairs: [[u8]], name: [u8]) -> [[u8]] {
+  last = pairs.last() else return []
+  (before, after) = last.cut('=')
+  earlier = contents_in(pairs[..pairs.size - 1], name)
+  if before.trim() == name and after is some(content) {
+    earlier + [content.trim()]
+  } else {
+    earlier
+  }
+}
+
+spec fn sums_up(sent: Sent?, contents: [[u8]], repeats: Repeats) -> Bool {
+  first = contents.first() else return sent is none
+  if repeats is :report and any other in contents { other != first } {
+    sent is some(:ambiguous)
+  } else {
+    sent is some(:content(content)) and content == first
+  }
 }
 
 spec fn Incoming.holds(self, name: [u8], expected: Str) -> Bool {
