@@ -8,6 +8,7 @@ must only panic explicitly
 import ./src/declaration
 import ./src/request
 import ./src/response
+import ./src/rules
 
 // A cookie's name and attributes, which have been checked. Make one with `Cookie.declare`.
 pub type Cookie = declaration.Cookie
@@ -45,6 +46,20 @@ pub fn headers(
 ) -> List<Text> fails ChangeError {
   claim if succeeds {
     every line in result { line.size <= size_limit and line.size <= 4096 }
+  }
+
+  // Each header is for a changed cookie or one of its pieces, with the declared attributes.
+  claim if succeeds {
+    every line in result {
+      any change in changes { rules.is_for(line, change.cookie()) }
+    }
+  }
+
+  // No piece of a changed cookie stays as it was.
+  claim if succeeds {
+    every at, change in changes {
+      if rules.is_last(changes, at) { rules.covers_every_piece(result, change.cookie(), incoming) }
+    }
   }
 
   response.headers(changes, incoming, now, size_limit)

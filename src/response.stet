@@ -4,6 +4,9 @@ import ./declaration { Attributes, Cookie }
 import ./header
 import ./pieces
 import ./request { Incoming }
+import ./rules {
+  all_fit, covers_every_piece, deletes_the_rest, is_for, is_last, may_hold, names_piece,
+}
 
 // The largest cookie that RFC 6265 asks browsers to keep, counting its name, value and attributes.
 const browser_size_limit = 4096
@@ -204,57 +207,4 @@ fn check_limit(cookie: Cookie, lifetime: Str, limit: Int) {
 // The size of the head's header, without its content.
 fn overhead(cookie: Cookie, lifetime: Str) -> Size {
   header.setting(cookie.name, "", lifetime, cookie.attributes).size
-}
-
-spec fn all_fit(lines: [Text], limit: Int) -> Bool {
-  every line in lines { line.size <= limit }
-}
-
-spec fn is_last(changes: [Change], at: Int) -> Bool {
-  0 <= at < changes.size and every later in at + 1..changes.size {
-    changes[later].cookie().name != changes[at].cookie().name
-  }
-}
-
-// Whether the header names this cookie or one of its pieces, with the declared scope and
-// protections.
-spec fn is_for(line: Str, cookie: Cookie) -> Bool {
-  line.ends_with(header.declared(cookie.attributes))
-    and (line.starts_with(cookie.name + "=")
-      or any number: Int { number >= 1 and names_piece(line, cookie, number) })
-}
-
-spec fn may_hold(cookie: Cookie, incoming: Incoming, number: Int) -> Bool {
-  incoming.has_piece(cookie.name, number)
-    or (cookie.attributes.max_pieces is some(most) and number <= most)
-}
-
-// Whether the headers delete every piece after `kept` that the browser may hold, and do nothing
-// else.
-spec fn deletes_the_rest(lines: [Text], cookie: Cookie, incoming: Incoming, kept: Int) -> Bool {
-  (every number: Int {
-    if number > kept and may_hold(cookie, incoming, number) {
-      any line in lines { deletes_piece(line, cookie, number) }
-    }
-  })
-    and every line in lines {
-      any number: Int { number > kept and deletes_piece(line, cookie, number) }
-    }
-}
-
-spec fn deletes_piece(line: Str, cookie: Cookie, number: Int) -> Bool {
-  line == header.deletion_of(cookie.name + pieces.suffix(number), cookie.attributes)
-}
-
-spec fn names_piece(line: Str, cookie: Cookie, number: Int) -> Bool {
-  line.starts_with(cookie.name + pieces.suffix(number) + "=")
-}
-
-// Whether each piece that the browser may hold is either rewritten or deleted.
-spec fn covers_every_piece(lines: [Text], cookie: Cookie, incoming: Incoming) -> Bool {
-  every number: Int {
-    if number >= 1 and may_hold(cookie, incoming, number) {
-      any line in lines { names_piece(line, cookie, number) }
-    }
-  }
 }
