@@ -53,6 +53,7 @@ pub DeclarationError is Shown {
 
 pub type Cookie { pub readonly name: Text, pub readonly attributes: Attributes }
   claim is_consistent(@name, @attributes)
+  claim not @name.has('=') and not pieces.names_a_piece(@name)
   claim is_one_field(@name) and is_one_field(@attributes.path)
   claim if @attributes.domain is some(domain) { is_one_field(domain) }
 

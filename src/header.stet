@@ -29,6 +29,7 @@ pub fn expiry(lifetime: Lifetime, now: Moment) -> Expiry {
 
 pub fn setting(name: Str, content: Str, lifetime: Str, attributes: Attributes) -> Text {
   claim result == name + "=" + content + lifetime + declared(attributes)
+  claim if not name.has('=') { name_in(result) == name }
 
   "{name}={content}{lifetime}{scope(attributes)}{protections(attributes)}"
 }
@@ -37,6 +38,7 @@ pub fn setting(name: Str, content: Str, lifetime: Str, attributes: Attributes) -
 // prefix, or look for a partitioned cookie in the wrong jar.
 pub fn deletion(name: Str, attributes: Attributes) -> Text {
   claim result == deletion_of(name, attributes)
+  claim if not name.has('=') { name_in(result) == name }
 
   setting(name, "", expired, attributes)
 }
@@ -59,6 +61,9 @@ fn protections(attributes: Attributes) -> Text {
   if attributes.partitioned { text += "; Partitioned" }
   text
 }
+
+// The cookie that a browser takes a header to be for.
+pub spec fn name_in(line: [u8]) -> [u8] { line.cut('=').0 }
 
 // How every header of a cookie ends.
 pub spec fn declared(attributes: Attributes) -> [u8] {

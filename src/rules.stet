@@ -16,12 +16,41 @@ pub spec fn is_last(changes: [Change], at: Int) -> Bool {
   }
 }
 
-// Whether the header names this cookie or one of its pieces, with the declared scope and
-// protections.
+// Whether the header names this cookie or one of its pieces.
+pub spec fn belongs_to(line: Str, cookie: Cookie) -> Bool {
+  header.name_in(line) == cookie.name
+    or any number: Int { number >= 1 and names_piece(line, cookie, number) }
+}
+
+// Whether it also has the declared scope and protections.
 pub spec fn is_for(line: Str, cookie: Cookie) -> Bool {
-  line.ends_with(header.declared(cookie.attributes))
-    and (line.starts_with(cookie.name + "=")
-      or any number: Int { number >= 1 and names_piece(line, cookie, number) })
+  belongs_to(line, cookie) and line.ends_with(header.declared(cookie.attributes))
+}
+
+// A header for one cookie never touches another, nor another's piece.
+pub proof fn has_one_owner(line: Str, a: Cookie, b: Cookie) {
+  require belongs_to(line, a), belongs_to(line, b)
+  claim a.name == b.name
+
+  prove every n: Int {
+    if n >= 1 { a.name != b.name + pieces.suffix(n) }
+  } by {
+    pieces.is_no_piece(a.name, b.name, n)
+  }
+
+  prove every n: Int {
+    if n >= 1 { b.name != a.name + pieces.suffix(n) }
+  } by {
+    pieces.is_no_piece(b.name, a.name, n)
+  }
+
+  prove every m: Int, n: Int {
+    if m >= 1 and n >= 1 and names_piece(line, a, m) and names_piece(line, b, n) {
+      a.name == b.name
+    }
+  } by {
+    pieces.piece_names_differ(a.name, m, b.name, n)
+  }
 }
 
 pub spec fn may_hold(cookie: Cookie, incoming: Incoming, number: Int) -> Bool {
@@ -47,7 +76,7 @@ spec fn deletes_piece(line: Str, cookie: Cookie, number: Int) -> Bool {
 }
 
 pub spec fn names_piece(line: Str, cookie: Cookie, number: Int) -> Bool {
-  line.starts_with(cookie.name + pieces.suffix(number) + "=")
+  header.name_in(line) == cookie.name + pieces.suffix(number)
 }
 
 // Whether each piece that the browser may hold is either rewritten or deleted.
