@@ -56,6 +56,7 @@ pub type Cookie { pub readonly name: Text, pub readonly attributes: Attributes }
   claim not @name.has('=') and not pieces.names_a_piece(@name)
   claim is_one_field(@name) and is_one_field(@attributes.path)
   claim if @attributes.domain is some(domain) { is_one_field(domain) }
+  claim if @attributes.lifetime is :lasting(duration) { duration >= 1s }
 
 // Checks a cookie's name and attributes. By default it's a session cookie for the whole of one
 // host, which is Secure, HttpOnly and SameSite=Lax.

@@ -43,6 +43,10 @@ fn starts_character(encoded: [u8], at: Size) -> Bool {
   not is_inside_escape and not continues_utf8
 }
 
+pub spec fn encodes(encoded: [u8], value: Str) -> Bool {
+  not encoded.starts_with("^") and encoded.percent_decoded(false) == some(value.bytes)
+}
+
 pub proof fn decode_undoes_encode(value: Str) {
   claim decode(encode(value)) is some(decoded) and decoded == value
 }

@@ -13,6 +13,10 @@ pub type Expiry =
   | out_of_range
 
 pub fn expiry(lifetime: Lifetime, now: Moment) -> Expiry {
+  claim (result is :passed) == (seconds_left(lifetime, now) is some(left) and left <= 0)
+  claim if result is :alive(text) { states_lifetime(text, lifetime, now) }
+  claim if result is :out_of_range { ends_out_of_range(lifetime, now) }
+
   seconds = match lifetime {
     :session => return :alive("")
     :lasting(duration) => duration.seconds()
@@ -28,7 +32,7 @@ pub fn expiry(lifetime: Lifetime, now: Moment) -> Expiry {
 }
 
 pub fn setting(name: Str, content: Str, lifetime: Str, attributes: Attributes) -> Text {
-  claim result == name + "=" + content + lifetime + declared(attributes)
+  claim result == setting_of(name, content, lifetime, attributes)
   claim if not name.has('=') { name_in(result) == name }
 
   "{name}={content}{lifetime}{scope(attributes)}{protections(attributes)}"
@@ -62,6 +66,29 @@ fn protections(attributes: Attributes) -> Text {
   text
 }
 
+// This is none for a session cookie.
+pub spec fn seconds_left(lifetime: Lifetime, now: Moment) -> Int? {
+  match lifetime {
+    :session => none
+    :lasting(duration) => duration.seconds()
+    :until(deadline) => deadline.seconds() - now.seconds()
+  }
+}
+
+// Whether the cookie would expire outside the years 1970 to 9999.
+pub spec fn ends_out_of_range(lifetime: Lifetime, now: Moment) -> Bool {
+  seconds_left(lifetime, now) is some(left) and not 0 <= now.seconds() + left <= 253_402_300_799
+}
+
+// Whether these are the attributes that keep a cookie for its lifetime.
+pub spec fn states_lifetime(text: [u8], lifetime: Lifetime, now: Moment) -> Bool {
+  left = seconds_left(lifetime, now) else return text.is_empty()
+  if left <= 0 or ends_out_of_range(lifetime, now) { return false }
+
+  date = time.format_http(Moment.from_seconds(now.seconds() + left))
+  text == "; Max-Age=" + decimal(left) + "; Expires=" + date
+}
+
 // The cookie that a browser takes a header to be for.
 pub spec fn name_in(line: [u8]) -> [u8] { line.cut('=').0 }
 
@@ -78,6 +105,10 @@ pub spec fn declared(attributes: Attributes) -> [u8] {
     + (if attributes.secure { "; Secure" } else { "" })
     + (if attributes.http_only { "; HttpOnly" } else { "" })
     + (if attributes.partitioned { "; Partitioned" } else { "" })
+}
+
+pub spec fn setting_of(name: [u8], content: [u8], lifetime: [u8], attributes: Attributes) -> [u8] {
+  name + "=" + content + lifetime + declared(attributes)
 }
 
 pub spec fn deletion_of(name: [u8], attributes: Attributes) -> [u8] {

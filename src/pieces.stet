@@ -92,6 +92,7 @@ pub fn lay_out(value: Str, room: Int) -> Layout {
 
   claim encoding.encode(value)
     == if result.pieces.is_empty() { result.head } else { result.pieces.join("") }
+  claim result.carries(value)
   claim result.head.size <= room and all_fit(result.pieces, room)
 
   encoded = encoding.encode(value)
@@ -121,6 +122,17 @@ fn split(encoded: Str, room: Int) -> List<Text> {
 }
 
 pub spec fn suffix(number: Int) -> [u8] { "." + signed_decimal(number) }
+
+// Whether the value is in the head, or else in pieces that the head is the index of.
+pub spec fn Layout.carries(self, value: Str) -> Bool {
+  if @pieces.is_empty() { return encoding.encodes(@head, value) }
+
+  parse_index(@head) is some(index) and index.count == @pieces.size and any encoded: Text {
+    encoded == @pieces.join("")
+      and encoding.encodes(encoded, value)
+      and index.checksum == checksum(encoded)
+  }
+}
 
 pub spec fn names_a_piece(text: [u8]) -> Bool {
   any name: Text, number: Int { number >= 1 and text == name + suffix(number) }

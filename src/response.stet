@@ -2,11 +2,9 @@
 
 import ./declaration { Attributes, Cookie }
 import ./header
-import ./pieces
+import ./pieces { Layout }
 import ./request { Incoming }
-import ./rules {
-  all_fit, covers_every_piece, deletes_the_rest, is_for, is_last, may_hold, names_piece,
-}
+import ./rules
 
 // The largest cookie that RFC 6265 asks browsers to keep, counting its name, value and attributes.
 const browser_size_limit = 4096
@@ -42,17 +40,17 @@ pub ChangeError is Shown {
 
 pub fn headers(changes: [Change], incoming: Incoming, now: Moment, size_limit: Int) -> List<Text>
     fails ChangeError {
-  claim if succeeds { all_fit(result, min(size_limit, browser_size_limit)) }
+  claim if succeeds { rules.all_fit(result, min(size_limit, browser_size_limit)) }
   claim if succeeds {
     every line in result {
-      any change in changes { is_for(line, change.cookie()) }
+      any change in changes { rules.is_for(line, change.cookie()) }
     }
   }
 
   // No piece of a changed cookie stays as it was.
   claim if succeeds {
     every at, change in changes {
-      if is_last(changes, at) { covers_every_piece(result, change.cookie(), incoming) }
+      if rules.is_last(changes, at) { rules.covers_every_piece(result, change.cookie(), incoming) }
     }
   }
 
@@ -60,7 +58,9 @@ pub fn headers(changes: [Change], incoming: Incoming, now: Moment, size_limit: I
   combined = combine(changes)
   var all = List<Text>()
   for at, change in combined {
-    invariant every done in combined[..at] { covers_every_piece(all, done.cookie(), incoming) }
+    invariant every done in combined[..at] {
+      rules.covers_every_piece(all, done.cookie(), incoming)
+    }
 
     all.append(headers_for(change, incoming, now, limit))
   }
@@ -76,14 +76,14 @@ fn combine(changes: [Change]) -> List<Change> {
 
   claim if succeeds {
     every at, change in changes {
-      if is_last(changes, at) { result.has(change) }
+      if rules.is_last(changes, at) { result.has(change) }
     }
   }
 
   var latest = Map<Text, Change>()
   for at, change in changes {
     invariant every done in 0..at {
-      if is_last(changes, done) { latest.get(changes[done].cookie().name) == changes[done] }
+      if rules.is_last(changes, done) { latest.get(changes[done].cookie().name) == changes[done] }
     }
 
     cookie = change.cookie()
@@ -104,12 +104,13 @@ fn agree(a: Cookie, b: Cookie) -> Bool {
 }
 
 fn headers_for(change: Change, incoming: Incoming, now: Moment, limit: Int) -> List<Text> {
-  claim if succeeds { covers_every_piece(result, change.cookie(), incoming) }
+  claim if succeeds { rules.carries_out(result, change, incoming, now) }
+  claim if succeeds { rules.covers_every_piece(result, change.cookie(), incoming) }
   claim if succeeds {
-    every line in result { is_for(line, change.cookie()) }
+    every line in result { rules.is_for(line, change.cookie()) }
   }
 
-  claim if succeeds { all_fit(result, limit) }
+  claim if succeeds { rules.all_fit(result, limit) }
 
   cookie = change.cookie()
   :set(_, value) = change else return clear(cookie, incoming, limit)
@@ -121,18 +122,26 @@ fn headers_for(change: Change, incoming: Incoming, now: Moment, limit: Int) -> L
 }
 
 fn set(cookie: Cookie, value: Str, lifetime: Str, incoming: Incoming, limit: Int) -> List<Text> {
-  claim if succeeds { covers_every_piece(result, cookie, incoming) }
+  claim if succeeds { rules.covers_every_piece(result, cookie, incoming) }
   claim if succeeds {
-    every line in result { is_for(line, cookie) }
+    every line in result { rules.is_for(line, cookie) }
   }
 
   // The head and each piece are set, and the remaining headers delete the pieces after those.
   claim if succeeds {
-    kept = pieces.lay_out(value, limit - overhead(cookie, lifetime)).pieces.size
-    result.size > kept and deletes_the_rest(result[kept + 1..], cookie, incoming, kept)
+    any laid_out: Layout {
+      laid_out.carries(value)
+        and rules.begins_by_writing(result, cookie, laid_out, lifetime)
+        and rules.deletes_the_rest(
+          result[laid_out.pieces.size + 1..],
+          cookie,
+          incoming,
+          laid_out.pieces.size,
+        )
+    }
   }
 
-  claim if succeeds { all_fit(result, limit) }
+  claim if succeeds { rules.all_fit(result, limit) }
 
   check_limit(cookie, lifetime, limit)
   layout = pieces.lay_out(value, limit - overhead(cookie, lifetime))
@@ -143,7 +152,10 @@ fn set(cookie: Cookie, value: Str, lifetime: Str, incoming: Incoming, limit: Int
   var all: List<Text> = [header.setting(cookie.name, layout.head, lifetime, cookie.attributes)]
   for at, piece in layout.pieces {
     invariant all.size == at + 1
-      and every number in 1..=at { names_piece(all[number], cookie, number) }
+      and every number in 1..=at { rules.names_piece(all[number], cookie, number) }
+    invariant every number in 1..=at {
+      rules.writes_piece(all[number], cookie, number, layout.pieces[number - 1], lifetime)
+    }
 
     name = pieces.piece_name(cookie.name, at + 1)
     all.push(header.setting(name, piece, lifetime, cookie.attributes))
@@ -153,18 +165,18 @@ fn set(cookie: Cookie, value: Str, lifetime: Str, incoming: Incoming, limit: Int
 }
 
 fn clear(cookie: Cookie, incoming: Incoming, limit: Int) -> List<Text> {
-  claim if succeeds { covers_every_piece(result, cookie, incoming) }
+  claim if succeeds { rules.covers_every_piece(result, cookie, incoming) }
   claim if succeeds {
-    every line in result { is_for(line, cookie) }
+    every line in result { rules.is_for(line, cookie) }
   }
 
   claim if succeeds {
     result.size > 0
       and result[0] == header.deletion_of(cookie.name, cookie.attributes)
-      and deletes_the_rest(result[1..], cookie, incoming, 0)
+      and rules.deletes_the_rest(result[1..], cookie, incoming, 0)
   }
 
-  claim if succeeds { all_fit(result, limit) }
+  claim if succeeds { rules.all_fit(result, limit) }
 
   check_limit(cookie, "", limit)
   [header.deletion(cookie.name, cookie.attributes)] + delete_pieces(cookie, incoming, 0)
@@ -172,8 +184,8 @@ fn clear(cookie: Cookie, incoming: Incoming, limit: Int) -> List<Text> {
 
 // Deletes the pieces that come after the first `kept`.
 fn delete_pieces(cookie: Cookie, incoming: Incoming, kept: Size) -> List<Text> {
-  claim every line in result { is_for(line, cookie) }
-  claim deletes_the_rest(result, cookie, incoming, kept)
+  claim every line in result { rules.is_for(line, cookie) }
+  claim rules.deletes_the_rest(result, cookie, incoming, kept)
 
   stale = stale_numbers(cookie, incoming, kept)
   stale.map(number => header.deletion(pieces.piece_name(cookie.name, number), cookie.attributes))
@@ -183,7 +195,7 @@ fn delete_pieces(cookie: Cookie, incoming: Incoming, kept: Size) -> List<Text> {
 // higher ones, from before that was declared.
 fn stale_numbers(cookie: Cookie, incoming: Incoming, kept: Size) -> List<Int> {
   claim every number: Int {
-    result.has(number) == (number > kept and may_hold(cookie, incoming, number))
+    result.has(number) == (number > kept and rules.may_hold(cookie, incoming, number))
   }
 
   presumed = Int(cookie.attributes.max_pieces else 0)

@@ -2,7 +2,7 @@
 
 import ./declaration { Cookie }
 import ./header
-import ./pieces
+import ./pieces { Layout }
 import ./request { Incoming }
 import ./response { Change }
 
@@ -51,6 +51,63 @@ pub proof fn has_one_owner(line: Str, a: Cookie, b: Cookie) {
   } by {
     pieces.piece_names_differ(a.name, m, b.name, n)
   }
+}
+
+// Whether the headers do what the change asks, and nothing else.
+pub spec fn carries_out(lines: [Text], change: Change, incoming: Incoming, now: Moment) -> Bool {
+  match change {
+    :set(cookie, value) if not has_expired(cookie, now) => sets(lines, cookie, value, incoming, now)
+    :set(cookie, _) | :clear(cookie) => clears(lines, cookie, incoming)
+  }
+}
+
+pub spec fn has_expired(cookie: Cookie, now: Moment) -> Bool {
+  cookie.attributes.lifetime is :until(deadline) and deadline.seconds() <= now.seconds()
+}
+
+// The head and each piece are set, all with the cookie's lifetime, and later pieces are deleted.
+pub spec fn sets(
+  lines: [Text],
+  cookie: Cookie,
+  value: Str,
+  incoming: Incoming,
+  now: Moment,
+) -> Bool {
+  any layout: Layout, lifetime: Text {
+    layout.carries(value)
+      and header.states_lifetime(lifetime, cookie.attributes.lifetime, now)
+      and begins_by_writing(lines, cookie, layout, lifetime)
+      and deletes_the_rest(lines[layout.pieces.size + 1..], cookie, incoming, layout.pieces.size)
+  }
+}
+
+pub spec fn begins_by_writing(
+  lines: [Text],
+  cookie: Cookie,
+  layout: Layout,
+  lifetime: Str,
+) -> Bool {
+  lines.size > layout.pieces.size
+    and lines[0] == header.setting_of(cookie.name, layout.head, lifetime, cookie.attributes)
+    and every number in 1..=layout.pieces.size {
+      writes_piece(lines[number], cookie, number, layout.pieces[number - 1], lifetime)
+    }
+}
+
+pub spec fn writes_piece(
+  line: Str,
+  cookie: Cookie,
+  number: Int,
+  piece: Str,
+  lifetime: Str,
+) -> Bool {
+  line == header.setting_of(cookie.name + pieces.suffix(number), piece, lifetime, cookie.attributes)
+}
+
+pub spec fn clears(lines: [Text], cookie: Cookie, incoming: Incoming) -> Bool {
+  lines.size > 0
+    and lines[0] == header.deletion_of(cookie.name, cookie.attributes)
+    and deletes_the_rest(lines[1..], cookie, incoming, 0)
 }
 
 pub spec fn may_hold(cookie: Cookie, incoming: Incoming, number: Int) -> Bool {
