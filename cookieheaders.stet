@@ -55,10 +55,13 @@ pub fn headers(
     }
   }
 
-  // No piece of a changed cookie stays as it was.
+  // A cookie's headers set or clear it as its last change asks. They delete each piece that the
+  // browser may hold and the new value doesn't need, and do nothing else.
   claim if succeeds {
     every at, change in changes {
-      if rules.is_last(changes, at) { rules.covers_every_piece(result, change.cookie(), incoming) }
+      if rules.is_last(changes, at) {
+        rules.carries_out(rules.lines_for(result, change.cookie()), change, incoming, now)
+      }
     }
   }
 

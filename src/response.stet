@@ -47,10 +47,11 @@ pub fn headers(changes: [Change], incoming: Incoming, now: Moment, size_limit: I
     }
   }
 
-  // No piece of a changed cookie stays as it was.
   claim if succeeds {
     every at, change in changes {
-      if rules.is_last(changes, at) { rules.covers_every_piece(result, change.cookie(), incoming) }
+      if rules.is_last(changes, at) {
+        rules.carries_out(rules.lines_for(result, change.cookie()), change, incoming, now)
+      }
     }
   }
 
@@ -59,10 +60,20 @@ pub fn headers(changes: [Change], incoming: Incoming, now: Moment, size_limit: I
   var all = List<Text>()
   for at, change in combined {
     invariant every done in combined[..at] {
-      rules.covers_every_piece(all, done.cookie(), incoming)
+      rules.carries_out(rules.lines_for(all, done.cookie()), done, incoming, now)
     }
 
-    all.append(headers_for(change, incoming, now, limit))
+    invariant every later in combined[at..] { rules.lines_for(all, later.cookie()).is_empty() }
+
+    added = headers_for(change, incoming, now, limit)
+    prove every other_at, other in combined {
+      rules.lines_for(all + added, other.cookie())
+        == if other_at == at { added } else { rules.lines_for(all, other.cookie()) }
+    } by {
+      rules.adds_to_one_cookie(all, added, change.cookie(), other.cookie())
+    }
+
+    all.append(added)
   }
 
   all
@@ -80,8 +91,15 @@ fn combine(changes: [Change]) -> List<Change> {
     }
   }
 
+  claim if succeeds {
+    every at, kept in result {
+      every earlier in result[..at] { earlier.cookie().name != kept.cookie().name }
+    }
+  }
+
   var latest = Map<Text, Change>()
   for at, change in changes {
+    invariant every name, kept in latest { kept.cookie().name == name }
     invariant every done in 0..at {
       if rules.is_last(changes, done) { latest.get(changes[done].cookie().name) == changes[done] }
     }
@@ -105,7 +123,6 @@ fn agree(a: Cookie, b: Cookie) -> Bool {
 
 fn headers_for(change: Change, incoming: Incoming, now: Moment, limit: Int) -> List<Text> {
   claim if succeeds { rules.carries_out(result, change, incoming, now) }
-  claim if succeeds { rules.covers_every_piece(result, change.cookie(), incoming) }
   claim if succeeds {
     every line in result { rules.is_for(line, change.cookie()) }
   }
@@ -122,7 +139,6 @@ fn headers_for(change: Change, incoming: Incoming, now: Moment, limit: Int) -> L
 }
 
 fn set(cookie: Cookie, value: Str, lifetime: Str, incoming: Incoming, limit: Int) -> List<Text> {
-  claim if succeeds { rules.covers_every_piece(result, cookie, incoming) }
   claim if succeeds {
     every line in result { rules.is_for(line, cookie) }
   }
@@ -165,7 +181,6 @@ fn set(cookie: Cookie, value: Str, lifetime: Str, incoming: Incoming, limit: Int
 }
 
 fn clear(cookie: Cookie, incoming: Incoming, limit: Int) -> List<Text> {
-  claim if succeeds { rules.covers_every_piece(result, cookie, incoming) }
   claim if succeeds {
     every line in result { rules.is_for(line, cookie) }
   }

@@ -27,6 +27,10 @@ pub spec fn is_for(line: Str, cookie: Cookie) -> Bool {
   belongs_to(line, cookie) and line.ends_with(header.declared(cookie.attributes))
 }
 
+pub spec fn lines_for(lines: [Text], cookie: Cookie) -> [Text] {
+  lines.filter(line => belongs_to(line, cookie))
+}
+
 // A header for one cookie never touches another, nor another's piece.
 pub proof fn has_one_owner(line: Str, a: Cookie, b: Cookie) {
   require belongs_to(line, a), belongs_to(line, b)
@@ -55,6 +59,7 @@ pub proof fn has_one_owner(line: Str, a: Cookie, b: Cookie) {
 
 // Whether the headers do what the change asks, and nothing else.
 pub spec fn carries_out(lines: [Text], change: Change, incoming: Incoming, now: Moment) -> Bool {
+  opaque
   match change {
     :set(cookie, value) if not has_expired(cookie, now) => sets(lines, cookie, value, incoming, now)
     :set(cookie, _) | :clear(cookie) => clears(lines, cookie, incoming)
@@ -136,11 +141,20 @@ pub spec fn names_piece(line: Str, cookie: Cookie, number: Int) -> Bool {
   header.name_in(line) == cookie.name + pieces.suffix(number)
 }
 
-// Whether each piece that the browser may hold is either rewritten or deleted.
-pub spec fn covers_every_piece(lines: [Text], cookie: Cookie, incoming: Incoming) -> Bool {
-  every number: Int {
-    if number >= 1 and may_hold(cookie, incoming, number) {
-      any line in lines { names_piece(line, cookie, number) }
-    }
+// Adding one cookie's headers changes no other cookie's.
+pub proof fn adds_to_one_cookie(earlier: [Text], added: [Text], owner: Cookie, cookie: Cookie) {
+  require every line in added { belongs_to(line, owner) }
+  claim if cookie.name == owner.name {
+    lines_for(earlier + added, cookie) == lines_for(earlier, cookie) + added
+  } else {
+    lines_for(earlier + added, cookie) == lines_for(earlier, cookie)
   }
+
+  prove every line in added {
+    if belongs_to(line, cookie) { cookie.name == owner.name }
+  } by {
+    has_one_owner(line, cookie, owner)
+  }
+
+  prove lines_for(added, cookie) == if cookie.name == owner.name { added } else { [] }
 }
