@@ -9,6 +9,7 @@
 // from a longer value is never taken for part of a shorter one.
 
 import xxh
+import ./declaration { is_one_field }
 import ./encoding
 
 // The most digits that an Int has.
@@ -58,11 +59,16 @@ pub fn is_piece_name(text: Str) -> Bool {
 
 // Tells the pieces of one value from a mix of two, which a browser can hold after two responses
 // overlap. It's no defense against forgery.
-pub fn checksum(encoded: [u8]) -> Text { xxh.xxh64(encoded).hex(checksum_size) }
+pub fn checksum(encoded: [u8]) -> Text {
+  claim is_one_field(result)
+
+  xxh.xxh64(encoded).hex(checksum_size)
+}
 
 fn Index.write(self) -> Text {
   claim result.size <= 1 + max_digits + 1 + @checksum.size
   claim is_index(result) and parse_index(result) == self
+  claim if is_one_field(@checksum) { is_one_field(result) }
 
   proof number_reads_back(@count, 0)
   text = "^{@count}^{@checksum}"
@@ -106,6 +112,9 @@ fn split(encoded: Str, room: Int) -> List<Text> {
   proved require encoded.bytes.is_ascii()
   claim result.join("") == encoded
   claim all_fit(result, room)
+  claim if is_one_field(encoded) {
+    every piece in result { is_one_field(piece) }
+  }
 
   var pieces = List<Text>(), rest = encoded
   while not rest.is_empty() {
@@ -123,8 +132,10 @@ fn split(encoded: Str, room: Int) -> List<Text> {
 
 pub spec fn suffix(number: Int) -> [u8] { "." + signed_decimal(number) }
 
-// Whether the value is in the head, or else in pieces that the head is the index of.
+// Whether the value is in the head, or else in pieces that the head is the index of. None of them
+// can start an attribute or a header.
 pub spec fn Layout.carries(self, value: Str) -> Bool {
+  if not is_one_field(@head) or any piece in @pieces { not is_one_field(piece) } { return false }
   if @pieces.is_empty() { return encoding.encodes(@head, value) }
 
   parse_index(@head) is some(index) and index.count == @pieces.size and any encoded: Text {

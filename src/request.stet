@@ -2,7 +2,7 @@
 
 import ./declaration { Cookie }
 import ./encoding
-import ./pieces { Index }
+import ./pieces { Index, Layout }
 
 // What to do about a name that's sent twice with different contents. That happens when another path
 // or a sibling subdomain has set it too, and the request doesn't say which one is whose.
@@ -56,9 +56,8 @@ pub fn Incoming.parse(header: [u8], repeats: Repeats = :report) -> Incoming {
 // Returns a cookie's value, or the reason why there's none.
 pub fn Incoming.read(self, cookie: Cookie) -> Reading {
   // A missing piece or index is never overlooked.
-  claim if result is :absent {
-    not @has(cookie.name) and every number: Int { not @has_piece(cookie.name, number) }
-  }
+  claim (result is :absent)
+    == (not @has(cookie.name) and every number: Int { not @has_piece(cookie.name, number) })
 
   claim if not @has(cookie.name) { result is :absent | :incomplete(0) }
   claim if @sent.get(cookie.name) is some(:content(head))
@@ -94,9 +93,10 @@ pub fn Incoming.read(self, cookie: Cookie) -> Reading {
 fn Incoming.reassemble(self, name: Str, index: Index) -> Reading {
   claim every parts: List<Text> {
     if parts.size == index.count and @holds_pieces(name, parts) {
-      every value: Text {
-        if parts.join("") == encoding.encode(value)
-            and index.checksum == pieces.checksum(encoding.encode(value)) {
+      every value: Text, whole: Text {
+        if parts.join("") == whole
+            and encoding.encodes(whole, value)
+            and index.checksum == pieces.checksum(whole) {
           result == :complete(value)
         }
       }
@@ -156,15 +156,15 @@ fn decoded(encoded: [u8]) -> Reading {
 }
 
 // If a value's head and pieces come back, so does the value, whatever else was sent.
-pub proof fn read_undoes_lay_out(incoming: Incoming, cookie: Cookie, value: Text, room: Int) {
-  require room >= pieces.min_room
-  require incoming.holds(cookie.name, pieces.lay_out(value, room).head)
-  require incoming.holds_pieces(cookie.name, pieces.lay_out(value, room).pieces)
+pub proof fn read_undoes_lay_out(incoming: Incoming, cookie: Cookie, value: Text, layout: Layout) {
+  require layout.carries(value)
+  require incoming.holds(cookie.name, layout.head)
+  require incoming.holds_pieces(cookie.name, layout.pieces)
   claim incoming.read(cookie) == :complete(value)
 }
 
 // The contents of the `name=content` pairs that have this name, in order.
-spec fn contents_in(pairs: [[u8]], name: [u8]) -> [[u8]] {
+pub spec fn contents_in(pairs: [[u8]], name: [u8]) -> [[u8]] {
   last = pairs.last() else return []
   (before, after) = last.cut('=')
   earlier = contents_in(pairs[..pairs.size - 1], name)
@@ -184,7 +184,7 @@ spec fn sums_up(sent: Sent?, contents: [[u8]], repeats: Repeats) -> Bool {
   }
 }
 
-spec fn Incoming.holds(self, name: [u8], expected: Str) -> Bool {
+pub spec fn Incoming.holds(self, name: [u8], expected: Str) -> Bool {
   any sent_name, sent in @sent {
     sent_name == name and sent is :content(content) and content == expected
   }
@@ -201,11 +201,11 @@ spec fn Incoming.joined(self, name: Str, count: Int) -> [u8]? {
   (try @joined(name, count - 1)) + (try @content(name + pieces.suffix(count)))
 }
 
-spec fn Incoming.holds_pieces(self, name: Str, parts: [Text]) -> Bool {
+pub spec fn Incoming.holds_pieces(self, name: Str, parts: [Text]) -> Bool {
   every at, part in parts { @holds(name + pieces.suffix(at + 1), part) }
 }
 
-spec fn Incoming.has(self, name: [u8]) -> Bool {
+pub spec fn Incoming.has(self, name: [u8]) -> Bool {
   any sent_name, _ in @sent { sent_name == name }
 }
 

@@ -1,0 +1,182 @@
+// What the next request reads, once a browser has taken a response's headers. These laws go from
+// the text of the Set-Cookie headers to the text of the Cookie header.
+
+import ./cookieheaders { Change, Cookie, Incoming, headers }
+import ./src/declaration { Attributes, is_one_field }
+import ./src/header { name_in }
+import ./src/pieces { Layout }
+import ./src/request
+import ./src/rules
+
+// How a browser reads a header.
+spec fn content_in(line: [u8]) -> [u8] { (line.cut('=').1 else []).cut(';').0 }
+spec fn attributes_in(line: [u8]) -> [u8] { (line.cut('=').1 else []).cut(';').1 else [] }
+spec fn is_deletion(line: [u8]) -> Bool { attributes_in(line).starts_with(" Max-Age=0") }
+
+spec fn sent(cookie_header: [u8], name: [u8]) -> [[u8]] {
+  request.contents_in(cookie_header.parts(';'), name)
+}
+
+// Whether a Cookie header has each cookie that these headers set, and none that they delete.
+spec fn obeys(cookie_header: [u8], lines: [Text]) -> Bool {
+  every line in lines { obeys_line(cookie_header, line) }
+}
+
+spec fn obeys_line(cookie_header: [u8], line: [u8]) -> Bool {
+  opaque
+  sent(cookie_header, name_in(line)) == if is_deletion(line) { [] } else { [content_in(line)] }
+}
+
+// The next request gives back exactly the value that was set last.
+pub proof fn a_value_comes_back(
+  changes: [Change],
+  at: Int,
+  incoming: Incoming,
+  now: Moment,
+  size_limit: Int,
+  next: [u8],
+) {
+  require rules.is_last(changes, at)
+  claim if changes[at] is :set(cookie, value)
+      and not rules.has_expired(cookie, now)
+      and headers(changes, incoming, now, size_limit) returns lines
+      and obeys(next, rules.lines_for(lines, cookie)) {
+    Incoming.parse(next).read(cookie) == :complete(value)
+  }
+
+  if changes[at] is :set(cookie, value)
+      and not rules.has_expired(cookie, now)
+      and headers(changes, incoming, now, size_limit) returns lines
+      and obeys(next, rules.lines_for(lines, cookie)) {
+    own = rules.lines_for(lines, cookie)
+    prove rules.carries_out(own, changes[at], incoming, now)
+    prove rules.sets(own, cookie, value, incoming, now)
+    prove every layout: Layout, lifetime: Text {
+      if layout.carries(value)
+          and header.states_lifetime(lifetime, cookie.attributes.lifetime, now)
+          and rules.begins_by_writing(own, cookie, layout, lifetime) {
+        Incoming.parse(next).read(cookie) == :complete(value)
+      }
+    } by {
+      layout_comes_back(own, cookie, value, layout, lifetime, now, next)
+    }
+  }
+}
+
+proof fn layout_comes_back(
+  lines: [Text],
+  cookie: Cookie,
+  value: Text,
+  layout: Layout,
+  lifetime: Text,
+  now: Moment,
+  next: [u8],
+) {
+  require layout.carries(value)
+  require header.states_lifetime(lifetime, cookie.attributes.lifetime, now)
+  require rules.begins_by_writing(lines, cookie, layout, lifetime), obeys(next, lines)
+  claim Incoming.parse(next).read(cookie) == :complete(value)
+
+  incoming = Incoming.parse(next)
+  setting_comes_back(lines[0], cookie.name, layout.head, lifetime, cookie.attributes, now, next)
+  prove every at, piece in layout.pieces {
+    incoming.holds(cookie.name + pieces.suffix(at + 1), piece)
+  } by {
+    setting_comes_back(
+      lines[at + 1],
+      cookie.name + pieces.suffix(at + 1),
+      piece,
+      lifetime,
+      cookie.attributes,
+      now,
+      next,
+    )
+  }
+
+  request.read_undoes_lay_out(incoming, cookie, value, layout)
+}
+
+proof fn setting_comes_back(
+  line: Text,
+  name: [u8],
+  content: Text,
+  lifetime: Text,
+  attributes: Attributes,
+  now: Moment,
+  next: [u8],
+) {
+  require not name.has('='), is_one_field(content)
+  require header.states_lifetime(lifetime, attributes.lifetime, now)
+  require line == header.setting_of(name, content, lifetime, attributes), obeys_line(next, line)
+  claim Incoming.parse(next).holds(name, content)
+
+  rest = (lifetime + header.declared(attributes))[1..]
+  prove line == name + "=" + (content + ";" + rest)
+  cut_join(name, '=', content + ";" + rest)
+  cut_join(content, ';', rest)
+  prove not rest.starts_with(" Max-Age=0")
+  prove name_in(line) == name and content_in(line) == content and not is_deletion(line)
+  prove sent(next, name) == [content]
+}
+
+// A cookie that's cleared is gone, with all of its pieces. That supposes that the next request has
+// no piece which `headers` couldn't know about.
+pub proof fn a_cleared_cookie_is_absent(
+  changes: [Change],
+  at: Int,
+  incoming: Incoming,
+  now: Moment,
+  size_limit: Int,
+  next: [u8],
+) {
+  require rules.is_last(changes, at)
+
+  spec cookie = changes[at].cookie()
+
+  require changes[at] is :clear(_) or rules.has_expired(cookie, now)
+  require every number: Int {
+    if number >= 1 and not sent(next, cookie.name + pieces.suffix(number)).is_empty() {
+      rules.may_hold(cookie, incoming, number)
+    }
+  }
+
+  claim if headers(changes, incoming, now, size_limit) returns lines
+      and obeys(next, rules.lines_for(lines, cookie)) {
+    Incoming.parse(next).read(cookie) == :absent
+  }
+
+  if headers(changes, incoming, now, size_limit) returns lines
+      and obeys(next, rules.lines_for(lines, cookie)) {
+    own = rules.lines_for(lines, cookie)
+    prove rules.carries_out(own, changes[at], incoming, now)
+    prove rules.clears(own, cookie, incoming)
+    deletion_is_read(cookie.name, cookie.attributes)
+    prove sent(next, cookie.name).is_empty()
+    prove every number: Int {
+      if number >= 1 { sent(next, cookie.name + pieces.suffix(number)).is_empty() }
+    } by {
+      deletion_is_read(cookie.name + pieces.suffix(number), cookie.attributes)
+    }
+
+    unsent_is_absent(cookie, next)
+  }
+}
+
+proof fn unsent_is_absent(cookie: Cookie, next: [u8]) {
+  require sent(next, cookie.name).is_empty()
+  require every number: Int {
+    if number >= 1 { sent(next, cookie.name + pieces.suffix(number)).is_empty() }
+  }
+
+  claim Incoming.parse(next).read(cookie) == :absent
+
+  incoming = Incoming.parse(next)
+  prove not incoming.has(cookie.name)
+  prove every number: Int { not incoming.has_piece(cookie.name, number) }
+}
+
+proof fn deletion_is_read(name: [u8], attributes: Attributes) {
+  require not name.has('=')
+  claim name_in(header.deletion_of(name, attributes)) == name
+  claim is_deletion(header.deletion_of(name, attributes))
+}
