@@ -65,5 +65,8 @@ pub fn headers(
     }
   }
 
+  // No header undoes another, so a piece that's needed is never deleted.
+  claim if succeeds { rules.names_differ(result) }
+
   response.headers(changes, incoming, now, size_limit)
 }

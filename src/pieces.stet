@@ -172,3 +172,9 @@ pub proof fn piece_names_differ(a: [u8], a_number: Int, b: [u8], b_number: Int) 
 spec fn all_fit(pieces: [Text], room: Int) -> Bool {
   every at, piece in pieces { suffix(at + 1).size + piece.size <= room }
 }
+
+pub spec fn all_differ(numbers: [Int]) -> Bool {
+  every at in 0..numbers.size {
+    every earlier in 0..at { numbers[earlier] != numbers[at] }
+  }
+}

@@ -142,9 +142,12 @@ fn Incoming.reassemble(self, name: Str, index: Index) -> Reading {
 // Returns the numbers of the pieces that were sent for this name, in the order that they came.
 internal fn Incoming.piece_numbers(self, name: Str) -> List<Int> {
   claim every number: Int { result.has(number) == @has_piece(name, number) }
+  claim pieces.all_differ(result)
 
   var numbers = List<Int>()
   for sent_name, _ in @sent {
+    invariant every number in numbers { not _rest.has(name + pieces.suffix(number)) }
+
     if pieces.piece_number(name, sent_name) is some(number) { numbers.push(number) }
   }
 

@@ -40,6 +40,7 @@ pub ChangeError is Shown {
 
 pub fn headers(changes: [Change], incoming: Incoming, now: Moment, size_limit: Int) -> List<Text>
     fails ChangeError {
+  claim if succeeds { rules.names_differ(result) }
   claim if succeeds { rules.all_fit(result, min(size_limit, browser_size_limit)) }
   claim if succeeds {
     every line in result {
@@ -73,6 +74,7 @@ pub fn headers(changes: [Change], incoming: Incoming, now: Moment, size_limit: I
       rules.adds_to_one_cookie(all, added, change.cookie(), other.cookie())
     }
 
+    proof rules.names_still_differ(all, added, change.cookie())
     all.append(added)
   }
 
@@ -127,6 +129,7 @@ fn headers_for(change: Change, incoming: Incoming, now: Moment, limit: Int) -> L
     every line in result { rules.is_for(line, change.cookie()) }
   }
 
+  claim if succeeds { rules.names_differ(result) }
   claim if succeeds { rules.all_fit(result, limit) }
 
   cookie = change.cookie()
@@ -157,6 +160,7 @@ fn set(cookie: Cookie, value: Str, lifetime: Str, incoming: Incoming, limit: Int
     }
   }
 
+  claim if succeeds { rules.names_differ(result) }
   claim if succeeds { rules.all_fit(result, limit) }
 
   check_limit(cookie, lifetime, limit)
@@ -191,6 +195,7 @@ fn clear(cookie: Cookie, incoming: Incoming, limit: Int) -> List<Text> {
       and rules.deletes_the_rest(result[1..], cookie, incoming, 0)
   }
 
+  claim if succeeds { rules.names_differ(result) }
   claim if succeeds { rules.all_fit(result, limit) }
 
   check_limit(cookie, "", limit)
@@ -201,6 +206,10 @@ fn clear(cookie: Cookie, incoming: Incoming, limit: Int) -> List<Text> {
 fn delete_pieces(cookie: Cookie, incoming: Incoming, kept: Size) -> List<Text> {
   claim every line in result { rules.is_for(line, cookie) }
   claim rules.deletes_the_rest(result, cookie, incoming, kept)
+  claim rules.names_differ(result)
+  claim every line in result {
+    any number: Int { number > kept and rules.names_piece(line, cookie, number) }
+  }
 
   stale = stale_numbers(cookie, incoming, kept)
   stale.map(number => header.deletion(pieces.piece_name(cookie.name, number), cookie.attributes))
@@ -212,6 +221,8 @@ fn stale_numbers(cookie: Cookie, incoming: Incoming, kept: Size) -> List<Int> {
   claim every number: Int {
     result.has(number) == (number > kept and rules.may_hold(cookie, incoming, number))
   }
+
+  claim pieces.all_differ(result)
 
   presumed = Int(cookie.attributes.max_pieces else 0)
   unused = List.filled_by(max(presumed - kept, 0), at => kept + 1 + at)

@@ -10,6 +10,12 @@ pub spec fn all_fit(lines: [Text], limit: Int) -> Bool {
   every line in lines { line.size <= limit }
 }
 
+pub spec fn names_differ(lines: [Text]) -> Bool {
+  every at in 0..lines.size {
+    every earlier in 0..at { header.name_in(lines[earlier]) != header.name_in(lines[at]) }
+  }
+}
+
 pub spec fn is_last(changes: [Change], at: Int) -> Bool {
   0 <= at < changes.size and every later in at + 1..changes.size {
     changes[later].cookie().name != changes[at].cookie().name
@@ -157,4 +163,12 @@ pub proof fn adds_to_one_cookie(earlier: [Text], added: [Text], owner: Cookie, c
   }
 
   prove lines_for(added, cookie) == if cookie.name == owner.name { added } else { [] }
+}
+
+pub proof fn names_still_differ(earlier: [Text], added: [Text], owner: Cookie) {
+  require names_differ(earlier), lines_for(earlier, owner).is_empty()
+  require names_differ(added), every line in added { belongs_to(line, owner) }
+  claim names_differ(earlier + added)
+
+  prove every line in earlier { not belongs_to(line, owner) }
 }
