@@ -68,5 +68,9 @@ pub fn headers(
   // No header undoes another, so a piece that's needed is never deleted.
   claim if succeeds { rules.names_differ(result) }
 
+  // Conflicting declarations are refused, and nothing is refused without cause.
+  claim if succeeds { rules.all_agree(changes) }
+  claim if fails error { rules.is_fair(error, changes, now, min(size_limit, 4096)) }
+
   response.headers(changes, incoming, now, size_limit)
 }

@@ -6,6 +6,9 @@ import ./declaration { Attributes, Lifetime }
 // The lifetime attributes that delete a cookie.
 const expired = "; Max-Age=0; Expires=Thu, 01 Jan 1970 00:00:00 GMT"
 
+// Those of a live cookie are longest when its Max-Age has 12 digits.
+pub const max_lifetime_size = 61
+
 // What a lifetime comes to at some moment.
 pub type Expiry =
   | alive(Text)  // This holds the header's lifetime attributes.
@@ -15,6 +18,7 @@ pub type Expiry =
 pub fn expiry(lifetime: Lifetime, now: Moment) -> Expiry {
   claim (result is :passed) == (seconds_left(lifetime, now) is some(left) and left <= 0)
   claim if result is :alive(text) { states_lifetime(text, lifetime, now) }
+  claim if result is :alive(text) { text.size <= max_lifetime_size }
   claim if result is :out_of_range { ends_out_of_range(lifetime, now) }
 
   seconds = match lifetime {

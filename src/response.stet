@@ -56,6 +56,11 @@ pub fn headers(changes: [Change], incoming: Incoming, now: Moment, size_limit: I
     }
   }
 
+  claim if succeeds { rules.all_agree(changes) }
+  claim if fails error {
+    rules.is_fair(error, changes, now, min(size_limit, browser_size_limit))
+  }
+
   limit = min(size_limit, browser_size_limit)
   combined = combine(changes)
   var all = List<Text>()
@@ -84,7 +89,9 @@ pub fn headers(changes: [Change], incoming: Incoming, now: Moment, size_limit: I
 // Keeps the last change to each cookie, in the order in which the cookies were first changed.
 fn combine(changes: [Change]) -> List<Change> {
   claim if succeeds {
-    every kept in result { changes.has(kept) }
+    every kept in result {
+      any at, change in changes { rules.is_last(changes, at) and change == kept }
+    }
   }
 
   claim if succeeds {
@@ -99,9 +106,27 @@ fn combine(changes: [Change]) -> List<Change> {
     }
   }
 
+  claim succeeds == rules.all_agree(changes)
+  claim if fails error {
+    error.reason is :conflicting_declarations and any a in changes {
+      any b in changes {
+        a.cookie().name == error.name and rules.conflict(a.cookie(), b.cookie())
+      }
+    }
+  }
+
   var latest = Map<Text, Change>()
   for at, change in changes {
     invariant every name, kept in latest { kept.cookie().name == name }
+    invariant every _, kept in latest {
+      any done in 0..at { rules.is_last(changes[..at], done) and changes[done] == kept }
+    }
+
+    invariant every done in changes[..at] {
+      latest.get(done.cookie().name) is some(kept)
+        and not rules.conflict(done.cookie(), kept.cookie())
+    }
+
     invariant every done in 0..at {
       if rules.is_last(changes, done) { latest.get(changes[done].cookie().name) == changes[done] }
     }
@@ -124,6 +149,7 @@ fn agree(a: Cookie, b: Cookie) -> Bool {
 }
 
 fn headers_for(change: Change, incoming: Incoming, now: Moment, limit: Int) -> List<Text> {
+  claim if fails error { rules.prevents(error, change, now, limit) }
   claim if succeeds { rules.carries_out(result, change, incoming, now) }
   claim if succeeds {
     every line in result { rules.is_for(line, change.cookie()) }
@@ -150,6 +176,7 @@ fn set(cookie: Cookie, value: Str, lifetime: Str, incoming: Incoming, limit: Int
   claim if succeeds {
     any laid_out: Layout {
       laid_out.carries(value)
+        and rules.is_within_max_pieces(cookie, laid_out.pieces.size)
         and rules.begins_by_writing(result, cookie, laid_out, lifetime)
         and rules.deletes_the_rest(
           result[laid_out.pieces.size + 1..],

@@ -4,7 +4,7 @@ import ./declaration { Cookie }
 import ./header
 import ./pieces { Layout }
 import ./request { Incoming }
-import ./response { Change }
+import ./response { Change, ChangeError }
 
 pub spec fn all_fit(lines: [Text], limit: Int) -> Bool {
   every line in lines { line.size <= limit }
@@ -86,6 +86,7 @@ pub spec fn sets(
 ) -> Bool {
   any layout: Layout, lifetime: Text {
     layout.carries(value)
+      and is_within_max_pieces(cookie, layout.pieces.size)
       and header.states_lifetime(lifetime, cookie.attributes.lifetime, now)
       and begins_by_writing(lines, cookie, layout, lifetime)
       and deletes_the_rest(lines[layout.pieces.size + 1..], cookie, incoming, layout.pieces.size)
@@ -145,6 +146,59 @@ spec fn deletes_piece(line: Str, cookie: Cookie, number: Int) -> Bool {
 
 pub spec fn names_piece(line: Str, cookie: Cookie, number: Int) -> Bool {
   header.name_in(line) == cookie.name + pieces.suffix(number)
+}
+
+pub spec fn is_within_max_pieces(cookie: Cookie, count: Int) -> Bool {
+  if cookie.attributes.max_pieces is some(most) { count <= most }
+}
+
+// Whether two declarations of one name differ in anything but the lifetime.
+pub spec fn conflict(a: Cookie, b: Cookie) -> Bool {
+  a.name == b.name
+    and (a.attributes.path != b.attributes.path
+      or a.attributes.domain != b.attributes.domain
+      or a.attributes.secure != b.attributes.secure
+      or a.attributes.http_only != b.attributes.http_only
+      or a.attributes.same_site != b.attributes.same_site
+      or a.attributes.partitioned != b.attributes.partitioned
+      or a.attributes.max_pieces != b.attributes.max_pieces)
+}
+
+pub spec fn all_agree(changes: [Change]) -> Bool {
+  every a in changes {
+    every b in changes { not conflict(a.cookie(), b.cookie()) }
+  }
+}
+
+// Whether the error is true of one of the changes.
+pub spec fn is_fair(error: ChangeError, changes: [Change], now: Moment, limit: Int) -> Bool {
+  if error.reason is :conflicting_declarations {
+    any a in changes {
+      any b in changes {
+        a.cookie().name == error.name and conflict(a.cookie(), b.cookie())
+      }
+    }
+  } else {
+    any at, change in changes { is_last(changes, at) and prevents(error, change, now, limit) }
+  }
+}
+
+// Whether the error is why this change can't be written.
+pub spec fn prevents(error: ChangeError, change: Change, now: Moment, limit: Int) -> Bool {
+  cookie = change.cookie()
+  is_kept = change is :set(_, _) and not has_expired(cookie, now)
+
+  error.name == cookie.name and match error.reason {
+    :conflicting_declarations => false
+    :expiry_out_of_range => is_kept and header.ends_out_of_range(cookie.attributes.lifetime, now)
+    :limit_too_small(needed) => lacks_room(cookie, limit, needed)
+    :too_many_pieces(needed) => is_kept and not is_within_max_pieces(cookie, needed)
+  }
+}
+
+// A lifetime and an index never need more than 100 bytes.
+pub spec fn lacks_room(cookie: Cookie, limit: Int, needed: Int) -> Bool {
+  limit < needed <= cookie.name.size + header.declared(cookie.attributes).size + 100
 }
 
 // Adding one cookie's headers changes no other cookie's.
