@@ -205,3 +205,48 @@ test "a value may need max_pieces, but no more" {
     reason: :too_many_pieces(3),
   }
 }
+
+test "with max_pieces of 0, a value has to fit in one header" {
+  a = Cookie.declare("a", Attributes { max_pieces: 0 })
+  value = "x".repeat(4096 - "a=; {defaults}".size)
+  expect headers([:set(a, value)], no_cookies, now) == ["a={value}; {defaults}"]
+  expect headers([:set(a, value + "x")], no_cookies, now) fails ChangeError {
+    name: "a",
+    reason: :too_many_pieces(2),
+  }
+}
+
+test "the limit that a refusal asks for is the least that takes any value and any request" {
+  a = cookie_with(:lasting(1h))
+  changes = [Change.set(a, each("", "x".repeat(38), "😀".repeat(999)))]
+  incoming = Incoming.parse(each("", "a.{Int.max_value()}=x"))
+
+  expect headers(changes, incoming, now, 132) succeeds
+  expect headers(changes, incoming, now, 131) fails ChangeError {
+    name: "a",
+    reason: :limit_too_small(132),
+  }
+}
+
+test "no limit makes room for a name that browsers would drop" {
+  name = "a".repeat(4000)
+  expect headers([:clear(Cookie.declare(name))], no_cookies, now, 9000) fails ChangeError {
+    reason: :limit_too_small(4111),
+    ..,
+  }
+}
+
+test "a lifetime of over 400 days is written as given" {
+  expect headers([:set(cookie_with(:lasting(24h * 731)), "x")], no_cookies, now)
+    == ["a=x; Max-Age=63158400; Expires=Mon, 15 Jan 2029 08:00:00 GMT; {defaults}"]
+}
+
+test "a cookie that lasts too long to be set can still be cleared" {
+  a = cookie_with(:lasting(Duration.from_ms(Int.max_value())))
+  expect headers([:set(a, "x")], no_cookies, now) fails ChangeError {
+    name: "a",
+    reason: :expiry_out_of_range,
+  }
+
+  expect headers([:set(a, "x"), :clear(a)], no_cookies, now) == ["a=; {expired}; {defaults}"]
+}

@@ -79,3 +79,21 @@ test "a __Http- cookie is hidden from scripts" {
     http_only: false,
   }) fails :prefix_needs_http_only
 }
+
+fn is_accepted(name: Str, attributes: Attributes = Attributes {}) -> Bool {
+  _ = Cookie.declare(name, attributes) catch _ { return false }
+  true
+}
+
+test "each character is allowed only where browsers take it" {
+  for code in 0..256 {
+    byte = u8(code)
+    text = "a{Char(byte)}b"
+    is_visible = 0x21 <= code <= 0x7e
+
+    expect is_accepted(text) == (is_visible and not `"(),/:;<=>?@[\]{}`.bytes.has(byte))
+    expect is_accepted("a", Attributes { path: "/{text}" }) == (is_visible and byte != ';')
+    expect is_accepted("a", Attributes { domain: text })
+      == (byte is 'a'..='z' | 'A'..='Z' | '0'..='9' | '-' | '_' | '.')
+  }
+}
