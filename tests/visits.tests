@@ -157,3 +157,26 @@ test "no Cookie header can make a response fail" (parts: List<(u8, List<u8>)>) {
   _ = incoming.read(cart)
   expect headers([:clear(cart)], incoming, Moment.epoch(), 180).all(header => header.size <= 180)
 }
+
+// The claims call the package's own checksum, so they'd still hold if it skipped part of a value.
+test "a change anywhere in a large value is noticed" {
+  cart = declared(:cart)
+  value = List.filled_by(4000, number => number.zero_pad(5)).join("")
+  var browser = Browser {}
+  browser.visit([:set(cart, value)], 4096)
+  expect browser.jar.size == 6 and browser.request().read(cart) == :complete(value)
+
+  identities = browser.jar.keys()
+  identity = identities[each(1..6)]
+  neighbor = identities[if identity == identities[1] { 2 } else { 1 }]
+  piece = copy browser.jar[identity].value
+  all_but_last = piece[..piece.size - 1]
+  for altered in ["x{piece[1..]}", "{all_but_last}x", "{all_but_last}", "{piece}0", ""] {
+    browser.jar[identity].value = altered
+    expect browser.request().read(cart) == :damaged
+  }
+
+  swapped = replace(edit browser.jar[neighbor].value, piece)
+  browser.jar[identity].value = swapped
+  expect browser.request().read(cart) == :damaged
+}
