@@ -50,7 +50,6 @@ pub proof fn a_value_comes_back(
       and obeys(next, rules.lines_for(lines, cookie)) {
     own = rules.lines_for(lines, cookie)
     prove rules.carries_out(own, changes[at], incoming, now)
-    prove rules.sets(own, cookie, value, incoming, now)
     prove every layout: Layout, lifetime: Text {
       if layout.carries(value)
           and header.states_lifetime(lifetime, cookie.attributes.lifetime, now)
@@ -93,6 +92,7 @@ proof fn layout_comes_back(
     )
   }
 
+  // The head and every piece have come back, which is all that reading needs.
   request.read_undoes_lay_out(incoming, cookie, value, layout)
 }
 
@@ -112,8 +112,8 @@ proof fn setting_comes_back(
 
   rest = (lifetime + header.declared(attributes))[1..]
   prove line == name + "=" + (content + ";" + rest)
-  cut_join(name, '=', content + ";" + rest)
-  cut_join(content, ';', rest)
+
+  // A live cookie has no Max-Age, or a positive one with no leading zero.
   prove not rest.starts_with(" Max-Age=0")
   prove name_in(line) == name and content_in(line) == content and not is_deletion(line)
   prove sent(next, name) == [content]

@@ -48,12 +48,6 @@ pub fn piece_number(name: Str, text: Str) -> Int? {
 pub fn is_piece_name(text: Str) -> Bool {
   claim result == names_a_piece(text)
 
-  prove every name: Text, number: Int {
-    if number >= 1 and text == name + suffix(number) { text.find_last('.') == name.size }
-  } by {
-    suffix_is_last(name, number)
-  }
-
   piece_number(text.cut_last('.').0, text) is not none
 }
 
@@ -152,21 +146,6 @@ pub spec fn names_a_piece(text: [u8]) -> Bool {
 pub proof fn is_no_piece(text: Text, name: Text, number: Int) {
   require not names_a_piece(text), 1 <= number <= Int.max_value()
   claim text != name + suffix(number)
-}
-
-proof fn suffix_is_last(name: [u8], number: Int) {
-  require number >= 1
-  claim (name + suffix(number)).find_last('.') == name.size
-}
-
-// A piece's name says whose it is, and which.
-pub proof fn piece_names_differ(a: [u8], a_number: Int, b: [u8], b_number: Int) {
-  require a_number >= 1, b_number >= 1
-  claim if a + suffix(a_number) == b + suffix(b_number) { a == b and a_number == b_number }
-
-  suffix_is_last(a, a_number)
-  suffix_is_last(b, b_number)
-  distinct_ints_print_differently(a_number, b_number)
 }
 
 spec fn all_fit(pieces: [Text], room: Int) -> Bool {

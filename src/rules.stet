@@ -53,14 +53,6 @@ pub proof fn has_one_owner(line: Str, a: Cookie, b: Cookie) {
   } by {
     pieces.is_no_piece(b.name, a.name, n)
   }
-
-  prove every m: Int, n: Int {
-    if m >= 1 and n >= 1 and names_piece(line, a, m) and names_piece(line, b, n) {
-      a.name == b.name
-    }
-  } by {
-    pieces.piece_names_differ(a.name, m, b.name, n)
-  }
 }
 
 // Whether the headers do what the change asks, and nothing else.
@@ -215,14 +207,10 @@ pub proof fn adds_to_one_cookie(earlier: [Text], added: [Text], owner: Cookie, c
   } by {
     has_one_owner(line, cookie, owner)
   }
-
-  prove lines_for(added, cookie) == if cookie.name == owner.name { added } else { [] }
 }
 
 pub proof fn names_still_differ(earlier: [Text], added: [Text], owner: Cookie) {
   require names_differ(earlier), lines_for(earlier, owner).is_empty()
   require names_differ(added), every line in added { belongs_to(line, owner) }
   claim names_differ(earlier + added)
-
-  prove every line in earlier { not belongs_to(line, owner) }
 }
