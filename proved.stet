@@ -180,3 +180,25 @@ proof fn deletion_is_read(name: [u8], attributes: Attributes) {
   claim name_in(header.deletion_of(name, attributes)) == name
   claim is_deletion(header.deletion_of(name, attributes))
 }
+
+// A cookie that nobody changed is left alone, and so are its pieces.
+pub proof fn other_cookies_are_left_alone(
+  changes: [Change],
+  incoming: Incoming,
+  now: Moment,
+  size_limit: Int,
+  other: Cookie,
+) {
+  require every change in changes { change.cookie().name != other.name }
+  claim if headers(changes, incoming, now, size_limit) returns lines {
+    every line in lines { not rules.belongs_to(line, other) }
+  }
+
+  prove every line: Text, cookie: Cookie {
+    if rules.belongs_to(line, cookie) and rules.belongs_to(line, other) {
+      cookie.name == other.name
+    }
+  } by {
+    rules.has_one_owner(line, cookie, other)
+  }
+}
