@@ -6,7 +6,7 @@
   first. By default only the pieces that were sent are expired. A cookie that declares `max_pieces`
   has every unused number up to it expired as well. That costs headers, so it isn't the default.
 - **Which change wins when two parts change one cookie?** The later one, with its lifetime. If they
-  disagree on its scope or protections, the response is refused as contradictory.
+  disagree on its scope, protections or `max_pieces`, the response is refused as contradictory.
 
 ## Rules that must always hold
 1. No header is larger than the size limit.
@@ -29,6 +29,8 @@
 - Every change writes its headers, even if the request already had that value or lacked the cookie.
 - A name that's sent twice with different contents reads as `:ambiguous`, unless the caller passes
   `:keep_first` to `Incoming.parse`. A missing piece is reported before an ambiguous piece.
+- If a request carries one name from two scopes, their pieces can't be told apart. A value may then
+  read as `:ambiguous` or `:damaged`, even with `:keep_first`, and even if it has lost a piece.
 - Pieces with no index read as `:incomplete(0)`.
 - A domain is written and compared as it's spelled. One call can't change a name under two scopes, so
   to move a cookie, clear the old declaration in one call of `headers` and set the new in another.

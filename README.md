@@ -83,25 +83,49 @@ Declare `max_pieces` for a cookie that can grow large, if either of these applie
 
 ## What's proved
 
+**Of every call of `headers`** (cookieheaders.stet, in the terms of src/rules.stet):
 - No header is longer than the limit, or than 4096 bytes.
 - Every header, deletions included, names a changed cookie or one of its pieces, and has the path,
-  domain and protections that the cookie was declared with.
-- A response rewrites or deletes every piece of a changed cookie that was sent or is within
-  `max_pieces`. The headers for one change delete all of those that the new value doesn't need, and
-  none that it does.
-- A value is reported as incomplete if its index lists a piece that wasn't sent, or if pieces were sent
-  with no cookie of the declared name.
-- Any value that's encoded and split reads back exactly, if its cookies come back unchanged. Carrying
-  them through the text of Set-Cookie and Cookie headers is only tested.
+  domain and protections that the cookie was declared with. No name gets two headers.
+- A cookie's last change decides its headers. `:set` writes the value under the declared name, or in
+  pieces with their index there, all with the declared lifetime and within `max_pieces`. `:clear`
+  deletes the declared name, and so does a `:set` whose deadline has come.
+- Every piece of a changed cookie that was sent or is within `max_pieces` is deleted, unless the new
+  value needs it. None that it needs is deleted.
+- Conflicting declarations are always refused. Any refusal names a changed cookie that does conflict,
+  would expire out of range, is set with a `max_pieces`, or leaves under 100 bytes of the limit beside
+  its name, scope and protections. For those last two, just where refusal begins is only tested.
+
+**Of reading** (src/request.stet):
+- `Incoming.parse` finds every `name=content` pair whose name is text, and nothing else. A name is
+  ambiguous just when its contents differ, and with `:keep_first` it has the first.
+- A value is absent just when neither its name nor any piece was sent. It's incomplete if pieces were
+  sent without that name, or if an index that isn't ambiguous lists a piece that wasn't sent.
+- A complete value is the decoding of all that its name held. If that was an index, it's the decoding
+  of all the listed pieces, in order, and those match the index's checksum.
+
+**From one request to the next** (proved.stet):
+- A value that's set reads back exactly, if the next Cookie header has each of its cookies once, as it
+  was set, and none that was deleted.
+- A cookie that's cleared reads as absent, if the next Cookie header has none of the deleted names,
+  and no piece that the earlier request left out, beyond `max_pieces`.
+- No header touches a declared cookie, or a piece of it, unless some change has that cookie's name.
+
+**Of declarations, and of the whole package:**
 - No `Cookie` has any of the contradictions above, and every well-formed declaration without them is
-  accepted. No name, path, domain or encoded value holds a semicolon, a space or a control character.
+  accepted.
+- No name, path, domain, encoded value, index or piece holds a semicolon, a space or a control
+  character. No name holds `=`, or is that of another cookie's piece.
 - No index or sum in the package's own code can go out of range.
 
 ## What's only tested
 
-- Parsing the Cookie header, which decides what counts as sent above, and noticing damaged or ambiguous
-  values.
-- Which names, paths and domains are well-formed, the `Max-Age` and `Expires` of a live cookie, and when
-  `headers` refuses.
-- That the browser ends up with the last value of each cookie and nothing else. tests/ plays generated
-  visits, evictions and overlapping responses through a model of a browser.
+- That a browser does with the headers what those proofs suppose, and so ends up with the last value
+  of each cookie and nothing else. tests/ plays generated visits, evictions, overlapping responses and
+  one name under several paths and hosts through a model of a browser. The model has no cross-site
+  requests, and no test uses a real browser.
+- That a mix of two values fails the checksum. Two can have the same 64 bits, so it can't be proved.
+- Whether an unreadable value is reported as damaged or ambiguous, and which missing piece is named.
+- Which names, paths and domains are well-formed.
+- That a value is split only when it must be, how many pieces it needs, the smallest limit that's
+  accepted, and the order of different cookies' headers.
