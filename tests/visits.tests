@@ -146,6 +146,19 @@ test "a request that doesn't carry the cookie can still replace it" {
   expect browser.jar.size == if max_pieces is none { 4 } else { 1 }
 }
 
+test "shrinking deletes the pieces that arrived just after the request left" {
+  cart = declared(:cart)
+  var browser = Browser {}
+  earlier = headers([:set(cart, "x".repeat(300))], browser.request(), browser.now, 200)
+  for header in earlier[..2] { browser.receive(header) }
+  incoming = browser.request()
+  for header in earlier[2..] { browser.receive(header) }
+  expect incoming.read(cart) == :incomplete(2)
+
+  for header in headers([:set(cart, "y")], incoming, browser.now) { browser.receive(header) }
+  expect browser.jar.keys().map(identity => identity.name) == ["cart"]
+}
+
 test "no Cookie header can make a response fail" (parts: List<(u8, List<u8>)>) {
   starts = ["; cart=", "; cart=^", "; cart=^2^", "; cart.", "; cart.1=", "; cart.2=", ""]
   incoming = Incoming.parse(parts.flat_map(((pick, junk)) => concat([
