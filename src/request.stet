@@ -216,6 +216,13 @@ pub spec fn Incoming.has_piece(self, name: Str, number: Int) -> Bool {
   number >= 1 and @has(name + pieces.suffix(number))
 }
 
+// Whether an index was sent that lists this piece, and no more pieces than a browser could hold.
+pub spec fn Incoming.lists_piece(self, name: Str, number: Int) -> Bool {
+  @sent.get(name) is some(:content(head))
+    and pieces.parse_index(head) is some(index)
+    and 1 <= number <= index.count <= 255
+}
+
 spec fn Incoming.has_pieces(self, name: Str, count: Int) -> Bool {
   every number in 1..=count { @has_piece(name, number) }
 }

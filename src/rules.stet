@@ -114,8 +114,10 @@ pub spec fn clears(lines: [Text], cookie: Cookie, incoming: Incoming) -> Bool {
     and deletes_the_rest(lines[1..], cookie, incoming, 0)
 }
 
+// Whether the request or the declaration gives reason to think that the browser has this piece.
 pub spec fn may_hold(cookie: Cookie, incoming: Incoming, number: Int) -> Bool {
   incoming.has_piece(cookie.name, number)
+    or incoming.lists_piece(cookie.name, number)
     or (cookie.attributes.max_pieces is some(most) and number <= most)
 }
 

@@ -159,6 +159,25 @@ test "shrinking deletes the pieces that arrived just after the request left" {
   expect browser.jar.keys().map(identity => identity.name) == ["cart"]
 }
 
+test "with the index, a change leaves nothing stale, whichever pieces were sent" (
+  before: Value,
+  after: Value?,
+  sent_numbers: List<u8>,
+) {
+  cart = declared(:cart)
+  var browser = Browser {}, fresh = Browser {}
+  browser.visit([:set(cart, before.expand() + "x".repeat(200))])
+
+  names = ["cart"] + sent_numbers.map(number => "cart.{number}")
+  var partial = copy browser
+  partial.jar.retain((identity, _) => names.has(identity.name))
+
+  change: Change = if after is some(value) { :set(cart, value.expand()) } else { :clear(cart) }
+  for header in headers([change], partial.request(), browser.now, 200) { browser.receive(header) }
+  fresh.visit([change])
+  expect browser.jar == fresh.jar
+}
+
 test "no Cookie header can make a response fail" (parts: List<(u8, List<u8>)>) {
   starts = ["; cart=", "; cart=^", "; cart=^2^", "; cart.", "; cart.1=", "; cart.2=", ""]
   incoming = Incoming.parse(parts.flat_map(((pick, junk)) => concat([
