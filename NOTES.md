@@ -3,8 +3,9 @@
 ## Open questions
 - **What if the request doesn't show every piece that the browser holds?** It doesn't when it's
   outside the cookie's path, when SameSite holds the cookie back, or when another response lands
-  first. By default only the pieces that were sent are expired. A cookie that declares `max_pieces`
-  has every unused number up to it expired as well. That costs headers, so it isn't the default.
+  first. By default only the pieces that were sent, or listed by a sent index, are expired. A cookie
+  that declares `max_pieces` has every unused number up to it expired as well. That costs headers, so
+  it isn't the default.
 - **Which change wins when two parts change one cookie?** The later one, with its lifetime. If they
   disagree on its scope, protections or `max_pieces`, the response is refused as contradictory.
 
@@ -31,6 +32,8 @@
   `:keep_first` to `Incoming.parse`. A missing piece is reported before an ambiguous piece.
 - If a request carries one name from two scopes, their pieces can't be told apart. A value may then
   read as `:ambiguous` or `:damaged`, even with `:keep_first`, and even if it has lost a piece.
+- An index that's ambiguous, or lists over 255 pieces, causes no deletions. So a forged one adds at
+  most 255 headers to a change.
 - Pieces with no index read as `:incomplete(0)`.
 - A domain is written and compared as it's spelled. One call can't change a name under two scopes, so
   to move a cookie, clear the old declaration in one call of `headers` and set the new in another.

@@ -28,7 +28,7 @@ fn main() {
   changes.push(:set(cart, "green tea"))
   changes.push(:clear(notice))
 
-  // This sets cart, and deletes cart.1 and notice.
+  // This sets cart, and deletes cart.1, cart.2 and notice.
   for header in cookieheaders.headers(changes, incoming, Clock.now()) {
     Console.print("Set-Cookie: {header}")
   }
@@ -76,9 +76,9 @@ an index: the number of pieces and a checksum. The checksum makes a mix of two v
 
 Declare `max_pieces` for a cookie that can grow large, if either of these applies:
 - **It may be changed by a request that doesn't carry it,** such as one outside its path or from another
-  site. Ordinarily only the pieces in `incoming` are deleted. Others are never read as part of a later
-  value, but they stay in the browser. With `max_pieces`, each change deletes every unused piece up to
-  that number, sent or not.
+  site. Ordinarily only the pieces that `incoming` has, or that its index lists, are deleted. Others
+  are never read as part of a later value, but they stay in the browser. With `max_pieces`, each change
+  deletes every unused piece up to that number, sent or not.
 - **Visitors control its size.** Many servers refuse a Cookie header of over 8 KB, about two full pieces.
 
 ## What's proved
@@ -90,8 +90,9 @@ Declare `max_pieces` for a cookie that can grow large, if either of these applie
 - A cookie's last change decides its headers. `:set` writes the value under the declared name, or in
   pieces with their index there, all with the declared lifetime and within `max_pieces`. `:clear`
   deletes the declared name, and so does a `:set` whose deadline has come.
-- Every piece of a changed cookie that was sent or is within `max_pieces` is deleted, unless the new
-  value needs it. None that it needs is deleted.
+- Every piece of a changed cookie that was sent, is listed by its index or is within `max_pieces` is
+  deleted, unless the new value needs it. None that it needs is deleted. An index counts if it isn't
+  ambiguous and lists up to 255 pieces.
 - Conflicting declarations are always refused. Any refusal names a changed cookie that does conflict,
   would expire out of range, is set with a `max_pieces`, or leaves under 100 bytes of the limit beside
   its name, scope and protections. For those last two, just where refusal begins is only tested.
@@ -108,7 +109,7 @@ Declare `max_pieces` for a cookie that can grow large, if either of these applie
 - A value that's set reads back exactly, if the next Cookie header has each of its cookies once, as it
   was set, and none that was deleted.
 - A cookie that's cleared reads as absent, if the next Cookie header has none of the deleted names,
-  and no piece that the earlier request left out, beyond `max_pieces`.
+  and no piece beyond `max_pieces` that the earlier request neither sent nor listed in such an index.
 - No header touches a declared cookie, or a piece of it, unless some change has that cookie's name.
 
 **Of declarations, and of the whole package:**

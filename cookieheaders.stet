@@ -34,8 +34,8 @@ pub type ChangeError = response.ChangeError
 pub type Reason = response.Reason
 
 // Returns the values of the Set-Cookie headers that carry out the changes. Send each as a header of
-// its own. Where several changes are to one cookie, the last wins. Pieces in `incoming` that a
-// changed cookie no longer needs are deleted.
+// its own. Where several changes are to one cookie, the last wins. Pieces that a changed cookie no
+// longer needs are deleted, if `incoming` has them or an index that lists them.
 //
 // None is longer than `size_limit` bytes, nor than 4096, beyond which a browser may drop a cookie.
 pub fn headers(

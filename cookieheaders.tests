@@ -177,7 +177,15 @@ test "clearing deletes each stray piece once, and nobody else's cookie" {
   expect deleted_names(headers([:clear(Cookie.declare("a"))], incoming, now)) == ["a", "a.7", "a.2"]
 }
 
-test "a client can't make a header too large, or ask for more than it sent" {
+test "an index is believed up to 255 pieces, even beyond max_pieces" {
+  a = Cookie.declare("a", Attributes { max_pieces: each(none, 0) })
+  expect deleted_names(headers([:set(a, "x")], Incoming.parse("a=^255^0; a.2=x"), now))
+    == List.filled_by(255, at => "a.{at + 1}")
+
+  expect deleted_names(headers([:set(a, "x")], Incoming.parse("a=^256^0; a.2=x"), now)) == ["a.2"]
+}
+
+test "a client can't make a header too large, or ask for endless deletions" {
   most = Int.max_value()
   incoming = Incoming.parse("a=^{most}^0; a.{most}=x; a.{"9".repeat(5000)}=x")
   written = headers([:clear(Cookie.declare("a"))], incoming, now, 112)

@@ -154,6 +154,17 @@ internal fn Incoming.piece_numbers(self, name: Str) -> List<Int> {
   numbers
 }
 
+// Returns how many pieces the index that was sent for this name lists. A client can forge any
+// count, so one over 255, which is more cookies than browsers keep for a site, counts as no index.
+internal fn Incoming.listed_count(self, name: Str) -> u8? {
+  claim every number: Int {
+    @lists_piece(name, number) == (result is some(count) and 1 <= number <= count)
+  }
+
+  some(:content(head)) = @sent.get(name) else return none
+  u8.of((try pieces.parse_index(head)).count)
+}
+
 fn decoded(encoded: [u8]) -> Reading {
   if encoding.decode(encoded) is some(value) { :complete(value) } else { :damaged }
 }

@@ -239,8 +239,8 @@ fn delete_pieces(cookie: Cookie, incoming: Incoming, kept: Size) -> List<Text> {
   stale.map(number => header.deletion(pieces.piece_name(cookie.name, number), cookie.attributes))
 }
 
-// The browser may hold any piece up to max_pieces, whether it sent it or not. It may also have sent
-// higher ones, from before that was declared.
+// The browser may hold any piece up to max_pieces or the count in its index, whether it sent it or
+// not. It may also have sent higher ones, which are left from an earlier value.
 fn stale_numbers(cookie: Cookie, incoming: Incoming, kept: Size) -> List<Int> {
   claim every number: Int {
     result.has(number) == (number > kept and rules.may_hold(cookie, incoming, number))
@@ -248,7 +248,8 @@ fn stale_numbers(cookie: Cookie, incoming: Incoming, kept: Size) -> List<Int> {
 
   claim pieces.all_differ(result)
 
-  presumed = Int(cookie.attributes.max_pieces else 0)
+  listed = incoming.listed_count(cookie.name) else 0
+  presumed = Int(max(listed, cookie.attributes.max_pieces else 0))
   unused = List.filled_by(max(presumed - kept, 0), at => kept + 1 + at)
   prove every number in kept + 1..=presumed { unused[number - kept - 1] == number }
   unused + incoming.piece_numbers(cookie.name).filter(number => number > max(kept, presumed))
