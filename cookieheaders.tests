@@ -119,6 +119,13 @@ test "a disagreement is refused even if a later change replaces it" {
   }
 }
 
+test "two spellings of one domain don't conflict" {
+  earlier = Cookie.declare("a", Attributes { domain: each(".shop.example", "Shop.Example") })
+  later = Cookie.declare("a", Attributes { domain: "shop.example" })
+  expect headers([:set(earlier, "x"), :clear(later)], no_cookies, now)
+    == ["a=; {expired}; Path=/; Domain=shop.example; SameSite=Lax; Secure; HttpOnly"]
+}
+
 test "names that differ only in case are different cookies" {
   changes: List<Change> = [:set(Cookie.declare("a"), "x"), :clear(Cookie.declare("A"))]
   expect headers(changes, no_cookies, now) == ["a=x; {defaults}", "A=; {expired}; {defaults}"]
