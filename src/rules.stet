@@ -150,12 +150,18 @@ pub spec fn is_within_max_pieces(cookie: Cookie, count: Int) -> Bool {
 pub spec fn conflict(a: Cookie, b: Cookie) -> Bool {
   a.name == b.name
     and (a.attributes.path != b.attributes.path
-      or a.attributes.domain != b.attributes.domain
+      or stored_domain(a) != stored_domain(b)
       or a.attributes.secure != b.attributes.secure
       or a.attributes.http_only != b.attributes.http_only
       or a.attributes.same_site != b.attributes.same_site
       or a.attributes.partitioned != b.attributes.partitioned
       or a.attributes.max_pieces != b.attributes.max_pieces)
+}
+
+// The domain as a browser keeps it, by section 5.2.3 of RFC 6265.
+spec fn stored_domain(cookie: Cookie) -> [u8]? {
+  domain = (try cookie.attributes.domain).bytes
+  (if domain.starts_with(".") { domain[1..] } else { domain }).lower_ascii()
 }
 
 pub spec fn all_agree(changes: [Change]) -> Bool {

@@ -109,6 +109,37 @@ fn expect_exact_readings(browser: Browser, page: Page, sent: [Cart], wanted: Map
   }
 }
 
+test "two scopes conflict just when a browser would keep two cookies" {
+  domains: List<Text?> = [
+    none,
+    "shop.example",
+    ".shop.example",
+    "SHOP.example",
+    "eu.shop.example",
+    ".EU.Shop.Example",
+  ]
+
+  changes = ["first", "second"].map(
+    value => Change.set(
+      Cookie.declare("cart", Attributes { domain: each(domains), path: each("/a", "/a/", "/A") }),
+      value,
+    )
+  )
+
+  var apart = Browser {}
+  for change in changes { apart.change_at(:eu_shop, change) }
+  if apart.jar.size == 1 {
+    var together = Browser { host: apart.host }
+    for header in headers(changes, Incoming.parse(""), together.now) { together.receive(header) }
+    expect together.jar == apart.jar
+  } else {
+    expect headers(changes, Incoming.parse(""), apart.now) fails cookieheaders.ChangeError {
+      name: "cart",
+      reason: :conflicting_declarations,
+    }
+  }
+}
+
 test "a cookie moves to another scope by two calls in one response" {
   from = each(Cart.all)
   to = each(Cart.all)
