@@ -35,5 +35,7 @@
 - An index that's ambiguous, or lists over 255 pieces, causes no deletions. So a forged one adds at
   most 255 headers to a change.
 - Pieces with no index read as `:incomplete(0)`.
-- A domain is written and compared as it's spelled. One call can't change a name under two scopes, so
-  to move a cookie, clear the old declaration in one call of `headers` and set the new in another.
+- Domains that differ only in case or a leading dot don't conflict. The last change's spelling is
+  written.
+- One call can't change a name under two scopes, so to move a cookie, clear the old declaration in
+  one call of `headers` and set the new in another.

@@ -70,6 +70,9 @@ pub fn Cookie.declare(name: Str, attributes: Attributes = Attributes {}) -> Cook
   Cookie { name, attributes }
 }
 
+// The host that the domain names. Browsers ignore its case and a leading dot.
+internal fn Cookie.host(self) -> Text? { @attributes.domain?.trim_prefix(".").lower_ascii() }
+
 // Finds a part of a declaration that's wrong by itself.
 fn malformation(name: Str, attributes: Attributes) -> DeclarationError? {
   if not is_token(name) { return :invalid_name }

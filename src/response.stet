@@ -145,7 +145,8 @@ fn combine(changes: [Change]) -> List<Change> {
 // A lifetime is replaced along with the value, so it may differ. Letting the later of two scopes
 // win would lose the earlier change, and doing so for protections could weaken them unnoticed.
 fn agree(a: Cookie, b: Cookie) -> Bool {
-  Attributes { ..a.attributes, lifetime: b.attributes.lifetime } == b.attributes
+  Attributes { lifetime, domain, .. } = b.attributes
+  a.host() == b.host() and Attributes { ..a.attributes, lifetime, domain } == b.attributes
 }
 
 fn headers_for(change: Change, incoming: Incoming, now: Moment, limit: Int) -> List<Text> {
