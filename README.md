@@ -91,7 +91,7 @@ Declare `max_pieces` for a cookie that can grow large, if either of these applie
   pieces with their index there, all with the declared lifetime and within `max_pieces`. `:clear`
   deletes the declared name, and so does a `:set` whose deadline has come.
 - Every piece of a changed cookie that was sent, is listed by its index or is within `max_pieces` is
-  deleted, unless the new value needs it. None that it needs is deleted. An index counts if it isn't
+  deleted, unless the new value needs it. No other piece is deleted. An index counts if it isn't
   ambiguous and lists up to 255 pieces.
 - Conflicting declarations are always refused. Any refusal names a changed cookie that does conflict,
   would expire out of range, is set with a `max_pieces`, or leaves under 100 bytes of the limit beside

@@ -130,7 +130,9 @@ pub spec fn deletes_the_rest(lines: [Text], cookie: Cookie, incoming: Incoming, 
     }
   })
     and every line in lines {
-      any number: Int { number > kept and deletes_piece(line, cookie, number) }
+      any number: Int {
+        number > kept and may_hold(cookie, incoming, number) and deletes_piece(line, cookie, number)
+      }
     }
 }
 
