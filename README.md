@@ -94,8 +94,9 @@ Declare `max_pieces` for a cookie that can grow large, if either of these applie
   deleted, unless the new value needs it. No other piece is deleted. An index counts if it isn't
   ambiguous and lists up to 255 pieces.
 - Conflicting declarations are always refused. Any refusal names a changed cookie that does conflict,
-  would expire out of range, is set with a `max_pieces`, or leaves under 100 bytes of the limit beside
-  its name, scope and protections. For those last two, just where refusal begins is only tested.
+  would expire out of range, has a `max_pieces` and a value too large for one header, or leaves under
+  100 bytes of the limit beside its name, scope and protections. For those last two, just where
+  refusal begins is only tested.
 
 **Of reading** (src/request.stet):
 - `Incoming.parse` finds every `name=content` pair whose name is text, and nothing else. A name is

@@ -221,6 +221,26 @@ test "a value may need max_pieces, but no more" {
   }
 }
 
+test "max_pieces refuses just the values that would be written in more" (text: Text, spare: u8) {
+  value = text.first_chars(20).repeat(20)
+  limit = 140 + Int(spare)
+  lifetime = each(Lifetime.session, :lasting(1h))
+  written = headers([:set(cookie_with(lifetime), value)], no_cookies, now, limit)
+  needed = written.size - 1
+
+  enough = Cookie.declare("a", Attributes { lifetime, max_pieces: u8(needed) })
+  expect headers([:set(enough, value)], no_cookies, now, limit) == written
+  if needed == 0 { return }
+
+  too_few = Cookie.declare("a", Attributes { lifetime, max_pieces: u8(needed - 1) })
+  expect refusal([:set(too_few, value)], limit) == some(:too_many_pieces(needed))
+}
+
+fn refusal(changes: [Change], limit: Int) -> Reason? {
+  _ = headers(changes, no_cookies, now, limit) catch error { return error.reason }
+  none
+}
+
 test "with max_pieces of 0, a value has to fit in one header" {
   a = Cookie.declare("a", Attributes { max_pieces: 0 })
   value = "x".repeat(4096 - "a=; {defaults}".size)

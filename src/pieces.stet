@@ -93,6 +93,7 @@ pub fn lay_out(value: Str, room: Int) -> Layout {
   claim encoding.encode(value)
     == if result.pieces.is_empty() { result.head } else { result.pieces.join("") }
   claim result.carries(value)
+  claim result.pieces.is_empty() == (encoding.encoded_size(value) <= room)
   claim result.head.size <= room and all_fit(result.pieces, room)
 
   encoded = encoding.encode(value)

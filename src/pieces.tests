@@ -30,3 +30,12 @@ test "each piece can be decoded alone" (text: Text, spare: u8) {
   decoded = layout.pieces.filter_map(piece => piece.percent_decode())
   expect decoded.size == layout.pieces.size and decoded.join("") == value
 }
+
+test "a piece ends only where the next character wouldn't fit" (text: Text, spare: u8) {
+  room = min_room + Int(spare)
+  pieces = lay_out("{text}é€😀 ".repeat(20), room).pieces
+  for number in 1..pieces.size {
+    next = encoding.decode(pieces[number]) else panic("a piece holds whole characters")
+    expect ".{number}{pieces[number - 1]}{encoding.encode(next.first_chars(1))}".size > room
+  }
+}

@@ -1,6 +1,7 @@
 // What a response's headers have to say. Only claims use these terms.
 
 import ./declaration { Cookie }
+import ./encoding
 import ./header
 import ./pieces { Layout }
 import ./request { Incoming }
@@ -194,7 +195,18 @@ pub spec fn prevents(error: ChangeError, change: Change, now: Moment, limit: Int
     :conflicting_declarations => false
     :expiry_out_of_range => is_kept and header.ends_out_of_range(cookie.attributes.lifetime, now)
     :limit_too_small(needed) => lacks_room(cookie, limit, needed)
-    :too_many_pieces(needed) => is_kept and not is_within_max_pieces(cookie, needed)
+    :too_many_pieces(needed) =>
+      is_kept and not is_within_max_pieces(cookie, needed) and must_split(change, now, limit)
+  }
+}
+
+// Whether one header with the whole value would be over the limit.
+spec fn must_split(change: Change, now: Moment, limit: Int) -> Bool {
+  change is :set(cookie, value) and any lifetime: Text {
+    header.states_lifetime(lifetime, cookie.attributes.lifetime, now)
+      and header.setting_of(cookie.name, "", lifetime, cookie.attributes).size
+          + encoding.encoded_size(value)
+        > limit
   }
 }
 
