@@ -55,6 +55,9 @@ a second, or a name like a piece's, such as `cart.1`. It also refuses these cont
 - Named `__Host-…`, with a domain or a path other than `/`.
 - Named `__Http-…` or `__Host-Http-…`, but not HTTP-only.
 
+It doesn't know your site's address. A browser silently drops a cookie whose domain doesn't cover the
+host that set it, or is a public suffix such as `com`.
+
 ## Writing headers
 
 `headers(changes, incoming, now, size_limit = 4096)` returns the headers' values. The limit counts the
@@ -89,7 +92,7 @@ Declare `max_pieces` for a cookie that can grow large, if either of these applie
   domain and protections that the cookie was declared with. No name gets two headers.
 - A cookie's last change decides its headers. `:set` writes the value under the declared name, or in
   pieces with their index there, all with the declared lifetime and within `max_pieces`. `:clear`
-  deletes the declared name, and so does a `:set` whose deadline has come.
+  deletes the declared name, and so does a `:set` whose deadline is in this second or an earlier one.
 - Every piece of a changed cookie that was sent, is listed by its index or is within `max_pieces` is
   deleted, unless the new value needs it. No other piece is deleted. An index counts if it isn't
   ambiguous and lists up to 255 pieces.

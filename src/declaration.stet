@@ -1,5 +1,6 @@
 // Declares cookies. A browser says nothing when it drops a cookie or ignores an attribute, so
-// whatever would make it do that is refused here.
+// malformed and contradictory attributes are refused here. Whether a scope suits the site isn't
+// known.
 
 import ./pieces
 

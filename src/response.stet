@@ -22,7 +22,7 @@ pub data ChangeError { name: Text, reason: Reason }
 pub type Reason =
   | conflicting_declarations
   | expiry_out_of_range
-  | limit_too_small(Int)  // This holds the smallest limit that would do.
+  | limit_too_small(Int)  // This holds the size that's needed. No limit allows over 4096.
   | too_many_pieces(Int)  // This holds the number that the value needs.
 
 pub ChangeError is Shown {
