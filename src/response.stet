@@ -201,12 +201,17 @@ fn set(cookie: Cookie, value: Str, lifetime: Str, incoming: Incoming, limit: Int
   for at, piece in layout.pieces {
     invariant all.size == at + 1
       and every number in 1..=at { rules.names_piece(all[number], cookie, number) }
+    invariant rules.all_fit(all, limit)
 
     name = pieces.piece_name(cookie.name, at + 1)
     all.push(header.setting(name, piece, lifetime, cookie.attributes))
   }
 
-  all + delete_pieces(cookie, incoming, layout.pieces.size)
+  deletions = delete_pieces(cookie, incoming, layout.pieces.size)
+
+  // check_limit left room to delete a piece of any number.
+  prove rules.all_fit(deletions, limit)
+  all + deletions
 }
 
 fn clear(cookie: Cookie, incoming: Incoming, limit: Int) -> List<Text> {
