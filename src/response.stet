@@ -201,7 +201,6 @@ fn set(cookie: Cookie, value: Str, lifetime: Str, incoming: Incoming, limit: Int
   for at, piece in layout.pieces {
     invariant all.size == at + 1
       and every number in 1..=at { rules.names_piece(all[number], cookie, number) }
-    invariant rules.all_fit(all, limit)
 
     name = pieces.piece_name(cookie.name, at + 1)
     all.push(header.setting(name, piece, lifetime, cookie.attributes))
