@@ -1,35 +1,37 @@
 # Notes
 
 ## Open questions
-- **Should `max_pieces` have a default?** It has none, since one would add deletions to every change
-  of every cookie, and refuse large values. Without it:
-  - Stale pieces stay if the request neither sends them nor lists them in an index, though the spec
-    says that none do. That happens outside the cookie's path, when SameSite holds the cookie back,
-    when another response lands first, and when a client cuts its Cookie header short, as curl does
-    at 8 KB. A cleared cookie then reads as `:incomplete(0)`, until a change that sees those pieces.
-  - A value of any size is written. 1 MB takes 248 cookies, which is more than a browser keeps for a
-    site, so it may evict others.
-- **Which change wins when two parts change one cookie?** The later one, with its lifetime. If they
-  disagree on its protections or `max_pieces`, the response is refused as contradictory.
-- **Is one name under two scopes a contradiction?** One call of `headers` refuses it, since a request
-  can't say which scope a piece came from. Browsers keep them as two cookies, so the alternative is to
-  write both, which would let one call move a cookie or clear it everywhere.
-- **Should a response's deletions be capped?** They aren't, since a cap could leave real pieces. So a
-  client's forged pieces can turn an 8 KB request into 110 KB of headers, and a forged index adds up
-  to 255 headers, about 25 KB.
+None.
 
 ## Rules that must always hold
 1. No header is larger than the size limit.
 2. A cookie is deleted under the path and domain that it was declared with.
 3. Shrinking or clearing a value leaves no stale piece behind, and deletes no piece that's needed.
-   The first open question has the exception.
+   The exception is under `max_pieces`, below.
 4. The next request gives back exactly the value that was set last.
 5. A value with a missing piece is reported as incomplete. Part of a value, or a mix of two, is
    never passed off as the value.
 6. Contradictory attributes are refused, and no name, path, domain or value can smuggle one in.
-7. A cookie that nobody changed is left alone.
+7. A cookie that nobody changed is left alone, unless it's given up for a budget.
+8. A budgeted answer's expected size is within the budget, or no larger than the request's. For a
+   browser that sends all its cookies, held under their declared scopes, it's the exact size of the
+   next Cookie header.
+9. Only listed cookies are given up, each one whole, and none that could be spared within the budget.
+   If everything fits, the headers are just those written without a budget.
+10. Every promise about headers holds of budgeted ones too, with a cookie given up counting as
+    cleared.
 
 ## Other rules
+- `max_pieces` has no default. Without it:
+  - Stale pieces stay if the request neither sends them nor lists them in an index. That happens
+    outside the cookie's path, when SameSite holds the cookie back, when another response lands first,
+    and when a client cuts its Cookie header short, as curl does at 8 KB. A cleared cookie then reads
+    as `:incomplete(0)`, until a change that sees those pieces.
+  - Only a budget limits a value's size. 1 MB takes 248 cookies, which is more than a browser keeps
+    for a site, so it may evict others.
+- The last change to a cookie wins, with its lifetime.
+- Deletions aren't capped, since a cap could leave real pieces. So a client's forged pieces can turn
+  an 8 KB request into 110 KB of headers, and a forged index adds up to 255 headers, about 25 KB.
 - Setting a cookie whose `:until` deadline is in the current second or earlier clears it. Setting an
   empty value doesn't.
 - Lifetimes are written in whole seconds, as both Max-Age and Expires. One of over 400 days is
@@ -48,5 +50,11 @@
 - Pieces with no index read as `:incomplete(0)`.
 - Domains that differ only in case or a leading dot don't conflict. The last change's spelling is
   written.
-- One call can't change a name under two scopes, so to move a cookie, clear the old declaration in
+- Changes to one name under two scopes are refused, so to move a cookie, clear the old declaration in
   one call of `headers` and set the new in another.
+- In a request's size, whitespace beside a pair's `=` counts. A part with no `=` has no name, so no
+  header removes it.
+- When a refusal for the budget compares what changes add, each pair that's added or removed counts
+  with its two bytes of separator, and a cookie counts with all its pieces.
+- An expendable cookie that's listed twice is given up at its first place, with the domain spelled as
+  at its last, just as clearing the whole list would write it.
