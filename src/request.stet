@@ -1,8 +1,11 @@
-// Reads values from the cookies that a browser sent.
+// Reads values from the cookies that a browser sent, and measures them.
 
 import ./declaration { Cookie }
 import ./encoding
 import ./pieces { Index, Layout }
+
+// A browser puts "; " between cookies.
+const separator_size = 2
 
 // What to do about a name that's sent twice with different contents. That happens when another path
 // or a sibling subdomain has set it too, and the request doesn't say which one is whose.
@@ -17,40 +20,57 @@ pub type Reading =
   | damaged          // It can't be decoded, or its pieces don't belong together.
   | ambiguous        // It was sent twice, with different contents.
 
-pub type Incoming { sent: Map<Text, Sent> }
+// The footprint is that of all the header's parts, even those that aren't in `sent`.
+pub type Incoming { sent: Map<Text, Sent>, internal readonly footprint: Size }
 
-type Sent = content(List<u8>) | ambiguous
+// What came under one name, in one pair or several.
+data Sent { held: Held, least_footprint: Size }
+
+type Held = content(List<u8>) | ambiguous
+
+// The bytes that a part takes in a Cookie header, with a separator. Unlike sizes, these add up.
+pub fn footprint_of(part: [u8]) -> Size {
+  if part.is_empty() { 0 } else { part.size + separator_size }
+}
+
+// The size of a Cookie header whose parts have this footprint. The last needs no separator.
+pub fn header_size(footprint: i128) -> i128 { max(footprint, separator_size) - separator_size }
 
 // Parses the value of a Cookie header. Pass "" if there's none, and join several with "; ". It
 // never fails, since a cookie that someone else wrote badly mustn't hide the others.
 pub fn Incoming.parse(header: [u8], repeats: Repeats = :report) -> Incoming {
   // No cookie is overlooked, and none is made up.
   claim every name: Text {
-    sums_up(result.sent.get(name), contents_in(header.parts(';'), name), repeats)
+    sums_up(result.sent.get(name)?.held, contents_in(header.parts(';'), name), repeats)
   }
 
-  var sent = Map<Text, Sent>()
+  var sent = Map<Text, Sent>(), total = 0
   spec var done = List<List<u8>>()
   for pair in header.split(';') {
     invariant done + _rest.remaining() == header.parts(';')
-    invariant every other: Text { sums_up(sent.get(other), contents_in(done, other), repeats) }
+    invariant every other: Text {
+      sums_up(sent.get(other)?.held, contents_in(done, other), repeats)
+    }
 
     spec done = done + [pair]
-    (before, after) = pair.cut('=')
+    footprint = footprint_of(pair.trim())
+    total += footprint
 
     // A cookie with no name, or one that isn't text, can't be one that was declared.
+    (before, after) = pair.cut('=')
     untrimmed = after else continue
     name = before.trim().utf8() else continue
 
-    content = Sent.content(untrimmed.trim())
-    if sent.get(name) is some(earlier) {
-      if repeats is :report and earlier != content { sent[name] = :ambiguous }
+    held = Held.content(untrimmed.trim())
+    if edit sent.get(name) is some(earlier) {
+      if repeats is :report and earlier.held != held { earlier.held = :ambiguous }
+      earlier.least_footprint = min(earlier.least_footprint, footprint)
     } else {
-      sent[name] = content
+      sent[name] = Sent { held, least_footprint: footprint }
     }
   }
 
-  Incoming { sent }
+  Incoming { sent, footprint: total }
 }
 
 // Returns a cookie's value, or the reason why there's none.
@@ -60,14 +80,14 @@ pub fn Incoming.read(self, cookie: Cookie) -> Reading {
     == (not @has(cookie.name) and every number: Int { not @has_piece(cookie.name, number) })
 
   claim if not @has(cookie.name) { result is :absent | :incomplete(0) }
-  claim if @sent.get(cookie.name) is some(:content(head))
+  claim if @sent.get(cookie.name)?.held is some(:content(head))
       and pieces.parse_index(head) is some(index) {
     if not @has_pieces(cookie.name, index.count) { result is :incomplete(_) }
   }
 
   // A value is the whole of its head, or else the whole of the pieces that match its index.
   claim if result is :complete(value) {
-    @sent.get(cookie.name) is some(:content(head))
+    @sent.get(cookie.name)?.held is some(:content(head))
       and if head.starts_with("^") {
         pieces.parse_index(head) is some(index) and any encoded: List<u8> {
           @joined(cookie.name, index.count) == some(encoded)
@@ -83,7 +103,7 @@ pub fn Incoming.read(self, cookie: Cookie) -> Reading {
     return if @piece_numbers(cookie.name).is_empty() { :absent } else { :incomplete(0) }
   }
 
-  :content(head) = sent else return :ambiguous
+  :content(head) = sent.held else return :ambiguous
   if not pieces.is_index(head) { return decoded(head) }
   index = pieces.parse_index(head) else return :damaged
   @reassemble(cookie.name, index)
@@ -129,7 +149,7 @@ fn Incoming.reassemble(self, name: Str, index: Index) -> Reading {
 
     number = at + 1
     sent = @sent.get(pieces.piece_name(name, number)) else return :incomplete(number)
-    match sent {
+    match sent.held {
       :content(piece) => encoded.extend(piece)
       :ambiguous => is_ambiguous = true
     }
@@ -161,8 +181,13 @@ internal fn Incoming.listed_count(self, name: Str) -> u8? {
     @lists_piece(name, number) == (result is some(count) and 1 <= number <= count)
   }
 
-  some(:content(head)) = @sent.get(name) else return none
+  some(:content(head)) = @sent.get(name)?.held else return none
   u8.of((try pieces.parse_index(head)).count)
+}
+
+// Returns the footprint of the shortest pair that was sent under this name, or 0 if none was.
+internal fn Incoming.least_footprint(self, name: Str) -> Size {
+  @sent.get(name)?.least_footprint else 0
 }
 
 fn decoded(encoded: [u8]) -> Reading {
@@ -189,7 +214,7 @@ pub spec fn contents_in(pairs: [[u8]], name: [u8]) -> [[u8]] {
   }
 }
 
-spec fn sums_up(sent: Sent?, contents: [[u8]], repeats: Repeats) -> Bool {
+spec fn sums_up(sent: Held?, contents: [[u8]], repeats: Repeats) -> Bool {
   first = contents.first() else return sent is none
   if repeats is :report and any other in contents { other != first } {
     sent is some(:ambiguous)
@@ -200,13 +225,13 @@ spec fn sums_up(sent: Sent?, contents: [[u8]], repeats: Repeats) -> Bool {
 
 pub spec fn Incoming.holds(self, name: [u8], expected: Str) -> Bool {
   any sent_name, sent in @sent {
-    sent_name == name and sent is :content(content) and content == expected
+    sent_name == name and sent.held is :content(content) and content == expected
   }
 }
 
 // What was sent under this name. It's none if nothing was, or if that's ambiguous.
 spec fn Incoming.content(self, name: [u8]) -> [u8]? {
-  if @sent.get(name) is some(:content(content)) { content } else { none }
+  if @sent.get(name)?.held is some(:content(content)) { content } else { none }
 }
 
 // The first `count` pieces, end to end. It's none unless they all have a content.
@@ -229,7 +254,7 @@ pub spec fn Incoming.has_piece(self, name: Str, number: Int) -> Bool {
 
 // Whether an index was sent that lists this piece, and no more pieces than a browser could hold.
 pub spec fn Incoming.lists_piece(self, name: Str, number: Int) -> Bool {
-  @sent.get(name) is some(:content(head))
+  @sent.get(name)?.held is some(:content(head))
     and pieces.parse_index(head) is some(index)
     and 1 <= number <= index.count <= 255
 }

@@ -43,3 +43,24 @@ test "a piece of another value is noticed" {
 
 expect read_a(each("a=^", "a=^1", "a=^0^ef46db3751d8e999", "a=^-1^0", "a=^x^0")) == :damaged
 expect read_a("a.0=x; a.01=x; a.sig=x; aa.1=x; a.b.1=x") == :absent
+
+fn size_of(header: [u8], repeats: Repeats) -> i128 {
+  header_size(Incoming.parse(header, repeats).footprint)
+}
+
+test "a request's size counts every part that isn't empty, and two bytes between them" {
+  repeats = each(Repeats.all)
+  expect size_of(each("", " ", "; \t;;"), repeats) == 0
+  expect size_of(each("=", "x", " ;x; "), repeats) == 1
+  expect size_of(each("a=1; a=1", "a=1;a=2;"), repeats) == 8
+  expect size_of("\ta = é \t; ", repeats) == 6
+  expect size_of("a=4444;a=1;  junk ;; b=2; b=2", repeats) == 27
+  expect size_of([0xff, '=', 0xfe, ';', 0], repeats) == 6
+}
+
+test "the shortest pair of a name is found wherever it comes" {
+  header = each("a=1; a=4444", "a=4444; a=1; a=22", "a = 1;  a=1 ", "a; A=; a=1")
+  incoming = Incoming.parse(header, each(Repeats.all))
+  expect incoming.least_footprint("a") == "a=1; ".size
+  expect incoming.least_footprint("b") == 0
+}
