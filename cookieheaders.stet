@@ -5,6 +5,7 @@ pub module
 // Much of the input comes from a client.
 must only panic explicitly
 
+import ./src/budgeting
 import ./src/declaration
 import ./src/request
 import ./src/response
@@ -29,9 +30,12 @@ pub type Repeats = request.Repeats
 // What one part of an application wants: `:set(cookie, value)` or `:clear(cookie)`.
 pub type Change = response.Change
 
-// Which cookie `headers` refused, and why.
+// Which cookie a response was refused for, and why.
 pub type ChangeError = response.ChangeError
 pub type Reason = response.Reason
+
+// What `headers_within_budget` returns.
+pub type Budgeted = budgeting.Budgeted
 
 // Returns the values of the Set-Cookie headers that carry out the changes. Send each as a header of
 // its own. Where several changes are to one cookie, the last wins. Pieces that a changed cookie no
@@ -73,4 +77,16 @@ pub fn headers(
   claim if fails error { rules.is_fair(error, changes, now, min(size_limit, 4096)) }
 
   response.headers(changes, incoming, now, size_limit)
+}
+
+// Like `headers`, but keeps the next request's Cookie header within `budget` bytes. If it would be
+// over that, and larger than this request's, the call fails with `:over_budget`.
+pub fn headers_within_budget(
+  changes: [Change],
+  incoming: Incoming,
+  now: Moment,
+  budget: Int,
+  size_limit: Int = 4096,
+) -> Budgeted fails ChangeError {
+  budgeting.headers(changes, incoming, now, budget, size_limit)
 }

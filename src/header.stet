@@ -1,4 +1,4 @@
-// Writes the text of one Set-Cookie header.
+// Writes the text of one Set-Cookie header, and reads back what it does.
 
 import time
 import ./declaration { Attributes, Lifetime }
@@ -49,6 +49,14 @@ pub fn deletion(name: Str, attributes: Attributes) -> Text {
   claim if not name.has('=') { name_in(result) == name }
 
   setting(name, "", expired, attributes)
+}
+
+pub fn name_of(line: Str) -> Str { line.cut('=').0 }
+
+// Returns the `name=content` that one of this module's headers sets, or none for a deletion.
+pub fn pair_set_by(line: [u8]) -> [u8]? {
+  pair = line.cut(';').0
+  if line[pair.size..].starts_with(expired) { none } else { pair }
 }
 
 fn scope(attributes: Attributes) -> Text {

@@ -51,6 +51,11 @@ pub fn is_piece_name(text: Str) -> Bool {
   piece_number(text.cut_last('.').0, text) is not none
 }
 
+// The declared cookie that a name belongs to: "cart" for both "cart" and "cart.1".
+pub fn owner(name: Str) -> Str {
+  if is_piece_name(name) { name.cut_last('.').0 } else { name }
+}
+
 // Tells the pieces of one value from a mix of two, which a browser can hold after two responses
 // overlap. It's no defense against forgery.
 pub fn checksum(encoded: [u8]) -> Text {

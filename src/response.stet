@@ -24,6 +24,7 @@ pub type Reason =
   | expiry_out_of_range
   | limit_too_small(Int)  // This holds the size that's needed. No limit allows over 4096.
   | too_many_pieces(Int)  // This holds the number that the value needs.
+  | over_budget(Int)      // This holds the size that the next Cookie header would reach.
 
 pub ChangeError is Shown {
   fn text(self) -> Text {
@@ -34,6 +35,8 @@ pub ChangeError is Shown {
         "cookie {@name} needs headers of {needed} bytes, which is over the limit"
       :too_many_pieces(needed) =>
         "cookie {@name} needs {needed} pieces, which is over its max_pieces"
+      :over_budget(size) =>
+        "cookie {@name} would take the next Cookie header to {size} bytes, which is over the budget"
     }
   }
 }

@@ -192,7 +192,7 @@ pub spec fn prevents(error: ChangeError, change: Change, now: Moment, limit: Int
   is_kept = change is :set(_, _) and not has_expired(cookie, now)
 
   error.name == cookie.name and match error.reason {
-    :conflicting_declarations => false
+    :conflicting_declarations | :over_budget(_) => false
     :expiry_out_of_range => is_kept and header.ends_out_of_range(cookie.attributes.lifetime, now)
     :limit_too_small(needed) => lacks_room(cookie, limit, needed)
     :too_many_pieces(needed) =>
