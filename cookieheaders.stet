@@ -79,14 +79,16 @@ pub fn headers(
   response.headers(changes, incoming, now, size_limit)
 }
 
-// Like `headers`, but keeps the next request's Cookie header within `budget` bytes. If it would be
-// over that, and larger than this request's, the call fails with `:over_budget`.
+// Like `headers`, but keeps the next request's Cookie header within `budget` bytes. To make room it
+// clears cookies from `expendable`, which lists the least valuable first. If the size would still
+// be over the budget, and larger than this request's, the call fails with `:over_budget`.
 pub fn headers_within_budget(
   changes: [Change],
   incoming: Incoming,
   now: Moment,
   budget: Int,
+  expendable: [Cookie] = [],
   size_limit: Int = 4096,
 ) -> Budgeted fails ChangeError {
-  budgeting.headers(changes, incoming, now, budget, size_limit)
+  budgeting.headers(changes, incoming, now, budget, expendable, size_limit)
 }

@@ -1,5 +1,6 @@
 // Keeps the next request's Cookie header within a budget.
 
+import ./declaration { Cookie }
 import ./header
 import ./pieces
 import ./request { Incoming, header_size }
@@ -7,6 +8,8 @@ import ./response { Change, ChangeError }
 
 pub data Budgeted {
   headers: List<Text>,
+  // The names of the expendable cookies that were cleared to make room, in the order listed.
+  given_up: List<Text>,
   // The size of the next Cookie header, as far as this request can tell.
   expected_size: Int,
 }
@@ -15,45 +18,88 @@ pub data Budgeted {
 // hold enough to leave this range.
 type Growth = Int where -(1 << 56) <= it <= 1 << 56
 
+// Giving up one cookie, and how much smaller that would make the next request's footprint.
+data Loss { clear: Change, saving: Int }
+
 pub fn headers(
   changes: [Change],
   incoming: Incoming,
   now: Moment,
   budget: Int,
+  expendable: [Cookie],
   size_limit: Int,
 ) -> Budgeted fails ChangeError {
-  planned = response.headers(changes, incoming, now, size_limit)
-  size = expected_size(planned, incoming)
+  keeping_all = response.headers(changes, incoming, now, size_limit)
+
+  // This runs even with room to spare, so that a mistake in the list shows on every request.
+  clears = expendable.map(cookie => Change.clear(cookie))
+  losing_all = response.headers(changes + clears, incoming, now, size_limit)
+
+  // No two cookies share a header, so what one loss saves doesn't depend on the others.
+  if_kept = Growths.of(keeping_all, incoming)
+  if_lost = Growths.of(losing_all, incoming)
+  losses = response.combine(clears)
+    .map(clear => Loss { clear, saving: if_kept.get(clear.cookie()) - if_lost.get(clear.cookie()) })
+
+  chosen = choose(losses, next_footprint(keeping_all, incoming), budget).map(loss => loss.clear)
+  written = response.headers(changes + chosen, incoming, now, size_limit)
+  size = Int(header_size(next_footprint(written, incoming)))
 
   // A visitor who is already over the budget has to be able to sign out.
   if size > budget and size > header_size(incoming.footprint) {
-    name = most_grown(changes, growth_by_cookie(planned, incoming))
-    fail ChangeError { name, reason: :over_budget(size) }
+    fail ChangeError { name: most_grown(changes, expendable, if_kept), reason: :over_budget(size) }
   }
 
-  Budgeted { headers: planned, expected_size: size }
+  given_up = chosen.map(clear => clear.cookie().name)
+  Budgeted { headers: written, given_up, expected_size: size }
 }
 
-// Names the changed cookie that adds the most, or the first of several.
-fn most_grown(changes: [Change], growths: Map<Text, Growth>) -> Text {
-  change = changes.max_by(change => growths.get(change.cookie().name) else 0)
-    else panic("only a change can make a request grow")
-  change.cookie().name
+// Picks the losses that bring a footprint within the budget, or all that help if that can't be
+// done.
+fn choose(losses: [Loss], footprint: i128, budget: Int) -> List<Loss> {
+  var taken = List<Loss>(), left = footprint
+  for loss in losses {
+    if header_size(left) > budget and loss.saving > 0 {
+      taken.push(loss)
+      left -= loss.saving
+    }
+  }
+
+  // A later loss may have made room for an earlier one. The most valuable get it first.
+  var needed = List<Loss>()
+  for loss in reverse taken {
+    if header_size(left + loss.saving) <= budget { left += loss.saving } else { needed.push(loss) }
+  }
+
+  needed.reversed()
 }
 
-fn expected_size(lines: [Text], incoming: Incoming) -> Int {
-  Int(header_size(incoming.footprint + growth(lines, incoming)))
+// Names the changed cookie that adds the most and isn't expendable, or the first of several.
+fn most_grown(changes: [Change], expendable: [Cookie], growths: Growths) -> Text {
+  listed = Set.of(expendable.map(cookie => cookie.name))
+  essential = changes.map(change => change.cookie()).filter(cookie => not listed.has(cookie.name))
+  cookie = essential.max_by(cookie => growths.get(cookie))
+    else panic("an expendable cookie that grew would have been given up")
+  cookie.name
 }
 
-// A cookie's pieces count under its own name. One with no headers is left out.
-fn growth_by_cookie(lines: [Text], incoming: Incoming) -> Map<Text, Growth> {
-  var growths = Map<Text, Growth>()
+fn next_footprint(lines: [Text], incoming: Incoming) -> Int {
+  incoming.footprint + growth(lines, incoming)
+}
+
+// The growth of each cookie that has headers, with its pieces.
+data Growths { by_name: Map<Text, Growth> }
+
+fn Growths.of(lines: [Text], incoming: Incoming) -> Growths {
+  var by_name = Map<Text, Growth>()
   for name, own in lines.group_by(line => "{pieces.owner(header.name_of(line))}") {
-    growths[name] = growth(own, incoming)
+    by_name[name] = growth(own, incoming)
   }
 
-  growths
+  Growths { by_name }
 }
+
+fn Growths.get(self, cookie: Cookie) -> Growth { @by_name.get(cookie.name) else 0 }
 
 // No name gets two headers, so each can remove the shortest pair of its own.
 fn growth(lines: [Text], incoming: Incoming) -> Growth {

@@ -90,7 +90,7 @@ pub fn headers(changes: [Change], incoming: Incoming, now: Moment, size_limit: I
 }
 
 // Keeps the last change to each cookie, in the order in which the cookies were first changed.
-fn combine(changes: [Change]) -> List<Change> {
+pub fn combine(changes: [Change]) -> List<Change> {
   claim if succeeds {
     every kept in result {
       any at, change in changes { rules.is_last(changes, at) and change == kept }
