@@ -5,6 +5,7 @@ pub module
 // Much of the input comes from a client.
 must only panic explicitly
 
+import ./src/budget_rules
 import ./src/budgeting
 import ./src/declaration
 import ./src/request
@@ -90,5 +91,14 @@ pub fn headers_within_budget(
   expendable: [Cookie] = [],
   size_limit: Int = 4096,
 ) -> Budgeted fails ChangeError {
+  // The size is that of the headers that are returned, and no response locks a visitor out.
+  claim if succeeds {
+    result.expected_size == budget_rules.expected_size(result.headers, incoming)
+  }
+
+  claim if succeeds {
+    budget_rules.is_allowed(result.expected_size, budget, incoming)
+  }
+
   budgeting.headers(changes, incoming, now, budget, expendable, size_limit)
 }

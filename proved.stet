@@ -3,15 +3,10 @@
 
 import ./cookieheaders { Change, Cookie, Incoming, headers }
 import ./src/declaration { Attributes, is_one_field }
-import ./src/header { name_in }
+import ./src/header { content_in, is_deletion, name_in }
 import ./src/pieces { Layout }
 import ./src/request
 import ./src/rules
-
-// How a browser reads a header.
-spec fn content_in(line: [u8]) -> [u8] { (line.cut('=').1 else []).cut(';').0 }
-spec fn attributes_in(line: [u8]) -> [u8] { (line.cut('=').1 else []).cut(';').1 else [] }
-spec fn is_deletion(line: [u8]) -> Bool { attributes_in(line).starts_with(" Max-Age=0") }
 
 spec fn sent(cookie_header: [u8], name: [u8]) -> [[u8]] {
   request.contents_in(cookie_header.parts(';'), name)

@@ -1,5 +1,6 @@
 // Keeps the next request's Cookie header within a budget.
 
+import ./budget_rules
 import ./declaration { Cookie }
 import ./header
 import ./pieces
@@ -29,6 +30,14 @@ pub fn headers(
   expendable: [Cookie],
   size_limit: Int,
 ) -> Budgeted fails ChangeError {
+  claim if succeeds {
+    result.expected_size == budget_rules.expected_size(result.headers, incoming)
+  }
+
+  claim if succeeds {
+    budget_rules.is_allowed(result.expected_size, budget, incoming)
+  }
+
   keeping_all = response.headers(changes, incoming, now, size_limit)
 
   // This runs even with room to spare, so that a mistake in the list shows on every request.
@@ -103,8 +112,12 @@ fn Growths.get(self, cookie: Cookie) -> Growth { @by_name.get(cookie.name) else 
 
 // No name gets two headers, so each can remove the shortest pair of its own.
 fn growth(lines: [Text], incoming: Incoming) -> Growth {
+  claim result == budget_rules.growth(lines, incoming)
+
   var total: i128 = 0
-  for line in lines {
+  for at, line in lines {
+    invariant total == budget_rules.growth(lines[..at], incoming)
+
     total -= incoming.least_footprint(header.name_of(line))
     if header.pair_set_by(line) is some(pair) { total += request.footprint_of(pair) }
   }

@@ -55,8 +55,13 @@ pub fn name_of(line: Str) -> Str { line.cut('=').0 }
 
 // Returns the `name=content` that one of this module's headers sets, or none for a deletion.
 pub fn pair_set_by(line: [u8]) -> [u8]? {
-  pair = line.cut(';').0
-  if line[pair.size..].starts_with(expired) { none } else { pair }
+  claim (result is none) == is_deletion(line)
+  claim if result is some(pair) { pair == name_in(line) + "=" + content_in(line) }
+
+  (name, rest) = line.cut('=')
+  (content, attributes) = (rest else panic("every header has a =")).cut(';')
+  if attributes is some(text) and text.starts_with(" Max-Age=0") { return none }
+  line[..name.size + 1 + content.size]
 }
 
 fn scope(attributes: Attributes) -> Text {
@@ -103,6 +108,11 @@ pub spec fn states_lifetime(text: [u8], lifetime: Lifetime, now: Moment) -> Bool
 
 // The cookie that a browser takes a header to be for.
 pub spec fn name_in(line: [u8]) -> [u8] { line.cut('=').0 }
+
+// How a browser reads the rest of it.
+pub spec fn content_in(line: [u8]) -> [u8] { (line.cut('=').1 else []).cut(';').0 }
+spec fn attributes_in(line: [u8]) -> [u8] { (line.cut('=').1 else []).cut(';').1 else [] }
+pub spec fn is_deletion(line: [u8]) -> Bool { attributes_in(line).starts_with(" Max-Age=0") }
 
 // How every header of a cookie ends.
 pub spec fn declared(attributes: Attributes) -> [u8] {

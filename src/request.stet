@@ -44,6 +44,12 @@ pub fn Incoming.parse(header: [u8], repeats: Repeats = :report) -> Incoming {
     sums_up(result.sent.get(name)?.held, contents_in(header.parts(';'), name), repeats)
   }
 
+  // Every part is measured, whatever it holds.
+  claim result.footprint == header.parts(';').sum(part => footprint_in(part))
+  claim every name: Text {
+    result.shortest(name) == shortest_in(header.parts(';'), name)
+  }
+
   var sent = Map<Text, Sent>(), total = 0
   spec var done = List<List<u8>>()
   for pair in header.split(';') {
@@ -51,6 +57,13 @@ pub fn Incoming.parse(header: [u8], repeats: Repeats = :report) -> Incoming {
     invariant every other: Text {
       sums_up(sent.get(other)?.held, contents_in(done, other), repeats)
     }
+
+    invariant total == done.sum(part => footprint_in(part))
+    invariant every other: Text {
+      (sent.get(other)?.least_footprint else 0) == shortest_in(done, other)
+    }
+
+    invariant every _, entry in sent { entry.least_footprint > 0 }
 
     spec done = done + [pair]
     footprint = footprint_of(pair.trim())
@@ -213,6 +226,21 @@ pub spec fn contents_in(pairs: [[u8]], name: [u8]) -> [[u8]] {
     earlier
   }
 }
+
+spec fn footprint_in(part: [u8]) -> Int {
+  if part.trim().is_empty() { 0 } else { (part.trim() + "; ").size }
+}
+
+// The least footprint of the `name=content` pairs that have this name, or 0 if there are none.
+spec fn shortest_in(pairs: [[u8]], name: [u8]) -> Int {
+  last = pairs.last() else return 0
+  (before, after) = last.cut('=')
+  earlier = shortest_in(pairs[..pairs.size - 1], name)
+  if before.trim() != name or after is none { return earlier }
+  if earlier == 0 { footprint_in(last) } else { min(earlier, footprint_in(last)) }
+}
+
+pub spec fn Incoming.shortest(self, name: [u8]) -> Int { @sent.get(name)?.least_footprint else 0 }
 
 spec fn sums_up(sent: Held?, contents: [[u8]], repeats: Repeats) -> Bool {
   first = contents.first() else return sent is none

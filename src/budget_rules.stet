@@ -1,0 +1,25 @@
+// What a budgeted answer has to say. Only claims use these terms.
+
+import ./header { content_in, is_deletion, name_in }
+import ./request { Incoming }
+
+// The size of the next Cookie header, once a browser has taken these headers.
+pub spec fn expected_size(lines: [Text], incoming: Incoming) -> Int {
+  max(incoming.footprint + growth(lines, incoming) - "; ".size, 0)
+}
+
+// Each header removes the shortest sent pair of its name, and adds the pair that it sets.
+pub spec fn growth(lines: [Text], incoming: Incoming) -> Int {
+  lines.sum(line => growth_from(line, incoming))
+}
+
+pub spec fn growth_from(line: [u8], incoming: Incoming) -> Int {
+  opaque
+  added = if is_deletion(line) { 0 } else { (name_in(line) + "=" + content_in(line) + "; ").size }
+  added - incoming.shortest(name_in(line))
+}
+
+// Whether a size is within the budget, or no larger than the request's.
+pub spec fn is_allowed(size: Int, budget: Int, incoming: Incoming) -> Bool {
+  size <= budget or size <= expected_size([], incoming)
+}
