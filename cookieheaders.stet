@@ -100,5 +100,22 @@ pub fn headers_within_budget(
     budget_rules.is_allowed(result.expected_size, budget, incoming)
   }
 
+  // The headers are those for the changes and then clears of listed cookies, so all that `headers`
+  // promises holds of them.
+  claim if succeeds {
+    any all: List<Change> {
+      budget_rules.adds_clears(all, changes, result.given_up, expendable)
+        and headers(all, incoming, now, size_limit) returns lines
+        and lines == result.headers
+    }
+  }
+
+  // If everything fits, the budget changes nothing.
+  claim if succeeds
+      and headers(changes, incoming, now, size_limit) returns unbudgeted
+      and budget_rules.expected_size(unbudgeted, incoming) <= budget {
+    result.headers == unbudgeted and result.given_up.is_empty()
+  }
+
   budgeting.headers(changes, incoming, now, budget, expendable, size_limit)
 }

@@ -1,7 +1,9 @@
 // What a budgeted answer has to say. Only claims use these terms.
 
+import ./declaration { Cookie }
 import ./header { content_in, is_deletion, name_in }
 import ./request { Incoming }
+import ./response { Change }
 
 // The size of the next Cookie header, once a browser has taken these headers.
 pub spec fn expected_size(lines: [Text], incoming: Incoming) -> Int {
@@ -22,4 +24,18 @@ pub spec fn growth_from(line: [u8], incoming: Incoming) -> Int {
 // Whether a size is within the budget, or no larger than the request's.
 pub spec fn is_allowed(size: Int, budget: Int, incoming: Incoming) -> Bool {
   size <= budget or size <= expected_size([], incoming)
+}
+
+// Whether `all` is the changes, and then a clear of a listed cookie for each name that's given up.
+pub spec fn adds_clears(
+  all: [Change],
+  changes: [Change],
+  given_up: [Text],
+  expendable: [Cookie],
+) -> Bool {
+  all.size == changes.size + given_up.size
+    and all[..changes.size] == changes
+    and every at, name in given_up {
+      all[changes.size + at] is :clear(cookie) and cookie.name == name and expendable.has(cookie)
+    }
 }

@@ -38,6 +38,20 @@ pub fn headers(
     budget_rules.is_allowed(result.expected_size, budget, incoming)
   }
 
+  claim if succeeds {
+    any all: List<Change> {
+      budget_rules.adds_clears(all, changes, result.given_up, expendable)
+        and response.headers(all, incoming, now, size_limit) returns lines
+        and lines == result.headers
+    }
+  }
+
+  claim if succeeds
+      and response.headers(changes, incoming, now, size_limit) returns unbudgeted
+      and budget_rules.expected_size(unbudgeted, incoming) <= budget {
+    result.headers == unbudgeted and result.given_up.is_empty()
+  }
+
   keeping_all = response.headers(changes, incoming, now, size_limit)
 
   // This runs even with room to spare, so that a mistake in the list shows on every request.
@@ -66,8 +80,13 @@ pub fn headers(
 // Picks the losses that bring a footprint within the budget, or all that help if that can't be
 // done.
 fn choose(losses: [Loss], footprint: i128, budget: Int) -> List<Loss> {
+  claim every loss in result { losses.has(loss) }
+  claim if header_size(footprint) <= budget { result.is_empty() }
+
   var taken = List<Loss>(), left = footprint
   for loss in losses {
+    invariant every other in taken { losses.has(other) }
+
     if header_size(left) > budget and loss.saving > 0 {
       taken.push(loss)
       left -= loss.saving
@@ -77,6 +96,8 @@ fn choose(losses: [Loss], footprint: i128, budget: Int) -> List<Loss> {
   // A later loss may have made room for an earlier one. The most valuable get it first.
   var needed = List<Loss>()
   for loss in reverse taken {
+    invariant every other in needed { losses.has(other) }
+
     if header_size(left + loss.saving) <= budget { left += loss.saving } else { needed.push(loss) }
   }
 
