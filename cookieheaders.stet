@@ -117,5 +117,18 @@ pub fn headers_within_budget(
     result.headers == unbudgeted and result.given_up.is_empty()
   }
 
+  // The changes' refusals come first, then the list's, and the only other is for the budget.
+  claim if headers(changes, incoming, now, size_limit) fails error { fails error }
+  claim every all: List<Change> {
+    if budget_rules.clears_list(all, changes, expendable)
+        and headers(changes, incoming, now, size_limit) returns _ {
+      if headers(all, incoming, now, size_limit) fails error {
+        fails error
+      } else if fails refusal {
+        budget_rules.is_overrun(refusal, changes, incoming, budget, expendable)
+      }
+    }
+  }
+
   budgeting.headers(changes, incoming, now, budget, expendable, size_limit)
 }

@@ -3,7 +3,7 @@
 import ./declaration { Cookie }
 import ./header { content_in, is_deletion, name_in }
 import ./request { Incoming }
-import ./response { Change }
+import ./response { Change, ChangeError }
 
 // The size of the next Cookie header, once a browser has taken these headers.
 pub spec fn expected_size(lines: [Text], incoming: Incoming) -> Int {
@@ -38,4 +38,23 @@ pub spec fn adds_clears(
     and every at, name in given_up {
       all[changes.size + at] is :clear(cookie) and cookie.name == name and expendable.has(cookie)
     }
+}
+
+// Whether `all` is the changes, and then a clear of every listed cookie.
+pub spec fn clears_list(all: [Change], changes: [Change], expendable: [Cookie]) -> Bool {
+  all == changes + expendable.map(cookie => Change.clear(cookie))
+}
+
+// Whether the error holds a size that isn't allowed, and names a changed cookie that isn't listed.
+pub spec fn is_overrun(
+  error: ChangeError,
+  changes: [Change],
+  incoming: Incoming,
+  budget: Int,
+  expendable: [Cookie],
+) -> Bool {
+  error.reason is :over_budget(size)
+    and not is_allowed(size, budget, incoming)
+    and (any change in changes { change.cookie().name == error.name })
+    and every cookie in expendable { cookie.name != error.name }
 }

@@ -1,11 +1,14 @@
 // Keeps the next request's Cookie header within a budget.
 
+part budgeting_lemmas
+
 import ./budget_rules
 import ./declaration { Cookie }
 import ./header
 import ./pieces
 import ./request { Incoming, header_size }
 import ./response { Change, ChangeError }
+import ./rules
 
 pub data Budgeted {
   headers: List<Text>,
@@ -52,6 +55,18 @@ pub fn headers(
     result.headers == unbudgeted and result.given_up.is_empty()
   }
 
+  claim if response.headers(changes, incoming, now, size_limit) fails error { fails error }
+  claim every all: List<Change> {
+    if budget_rules.clears_list(all, changes, expendable)
+        and response.headers(changes, incoming, now, size_limit) returns _ {
+      if response.headers(all, incoming, now, size_limit) fails error {
+        fails error
+      } else if fails refusal {
+        budget_rules.is_overrun(refusal, changes, incoming, budget, expendable)
+      }
+    }
+  }
+
   keeping_all = response.headers(changes, incoming, now, size_limit)
 
   // This runs even with room to spare, so that a mistake in the list shows on every request.
@@ -65,6 +80,7 @@ pub fn headers(
     .map(clear => Loss { clear, saving: if_kept.get(clear.cookie()) - if_lost.get(clear.cookie()) })
 
   chosen = choose(losses, next_footprint(keeping_all, incoming), budget).map(loss => loss.clear)
+  proof fewer_clears_succeed(changes, clears, chosen, incoming, now, size_limit)
   written = response.headers(changes + chosen, incoming, now, size_limit)
   size = Int(header_size(next_footprint(written, incoming)))
 

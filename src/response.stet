@@ -64,12 +64,34 @@ pub fn headers(changes: [Change], incoming: Incoming, now: Moment, size_limit: I
     rules.is_fair(error, changes, now, min(size_limit, browser_size_limit))
   }
 
+  // Apart from conflicts, each cookie's last change is carried out or refused by itself.
+  claim if succeeds {
+    every at, change in changes {
+      if rules.is_last(changes, at) {
+        headers_for(change, incoming, now, min(size_limit, browser_size_limit)) returns own
+          and rules.lines_for(result, change.cookie()) == own
+      }
+    }
+  }
+
+  claim if fails and rules.all_agree(changes) {
+    any at, change in changes {
+      rules.is_last(changes, at)
+        and headers_for(change, incoming, now, min(size_limit, browser_size_limit)) fails _
+    }
+  }
+
   limit = min(size_limit, browser_size_limit)
   combined = combine(changes)
   var all = List<Text>()
   for at, change in combined {
     invariant every done in combined[..at] {
       rules.carries_out(rules.lines_for(all, done.cookie()), done, incoming, now)
+    }
+
+    invariant every done in combined[..at] {
+      headers_for(done, incoming, now, limit) returns own
+        and rules.lines_for(all, done.cookie()) == own
     }
 
     invariant every later in combined[at..] { rules.lines_for(all, later.cookie()).is_empty() }
