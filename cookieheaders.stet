@@ -130,5 +130,27 @@ pub fn headers_within_budget(
     }
   }
 
+  // No cookie is given up that could be spared.
+  claim if succeeds and headers(changes, incoming, now, size_limit) returns unbudgeted {
+    every cookie in expendable {
+      if result.given_up.has(cookie.name) {
+        budget_rules.expected_size(
+          budget_rules.sparing(cookie, result.headers, unbudgeted),
+          incoming,
+        ) > budget
+      }
+    }
+  }
+
+  // Nothing is refused for the budget that giving up the whole list would allow.
+  claim every all: List<Change> {
+    if budget_rules.clears_list(all, changes, expendable)
+        and headers(changes, incoming, now, size_limit) returns _
+        and headers(all, incoming, now, size_limit) returns lines
+        and budget_rules.is_allowed(budget_rules.expected_size(lines, incoming), budget, incoming) {
+      succeeds
+    }
+  }
+
   budgeting.headers(changes, incoming, now, budget, expendable, size_limit)
 }

@@ -4,6 +4,7 @@ import ./declaration { Cookie }
 import ./header { content_in, is_deletion, name_in }
 import ./request { Incoming }
 import ./response { Change, ChangeError }
+import ./rules
 
 // The size of the next Cookie header, once a browser has taken these headers.
 pub spec fn expected_size(lines: [Text], incoming: Incoming) -> Int {
@@ -19,6 +20,19 @@ pub spec fn growth_from(line: [u8], incoming: Incoming) -> Int {
   opaque
   added = if is_deletion(line) { 0 } else { (name_in(line) + "=" + content_in(line) + "; ").size }
   added - incoming.shortest(name_in(line))
+}
+
+pub spec fn growth_of(cookie: Cookie, lines: [Text], incoming: Incoming) -> Int {
+  growth(rules.lines_for(lines, cookie), incoming)
+}
+
+// The headers, but with one cookie's put back as they'd be without a budget.
+pub spec fn sparing(cookie: Cookie, lines: [Text], unbudgeted: [Text]) -> [Text] {
+  apart_from(cookie, lines) + rules.lines_for(unbudgeted, cookie)
+}
+
+pub spec fn apart_from(cookie: Cookie, lines: [Text]) -> [Text] {
+  lines.filter(line => not rules.belongs_to(line, cookie))
 }
 
 // Whether a size is within the budget, or no larger than the request's.

@@ -67,6 +67,26 @@ pub fn headers(
     }
   }
 
+  claim if succeeds and response.headers(changes, incoming, now, size_limit) returns unbudgeted {
+    every cookie in expendable {
+      if result.given_up.has(cookie.name) {
+        budget_rules.expected_size(
+          budget_rules.sparing(cookie, result.headers, unbudgeted),
+          incoming,
+        ) > budget
+      }
+    }
+  }
+
+  claim every all: List<Change> {
+    if budget_rules.clears_list(all, changes, expendable)
+        and response.headers(changes, incoming, now, size_limit) returns _
+        and response.headers(all, incoming, now, size_limit) returns lines
+        and budget_rules.is_allowed(budget_rules.expected_size(lines, incoming), budget, incoming) {
+      succeeds
+    }
+  }
+
   keeping_all = response.headers(changes, incoming, now, size_limit)
 
   // This runs even with room to spare, so that a mistake in the list shows on every request.
@@ -79,10 +99,20 @@ pub fn headers(
   losses = response.combine(clears)
     .map(clear => Loss { clear, saving: if_kept.get(clear.cookie()) - if_lost.get(clear.cookie()) })
 
-  chosen = choose(losses, next_footprint(keeping_all, incoming), budget).map(loss => loss.clear)
+  needed = choose(losses, next_footprint(keeping_all, incoming), budget)
+  chosen = needed.map(loss => loss.clear)
   proof fewer_clears_succeed(changes, clears, chosen, incoming, now, size_limit)
   written = response.headers(changes + chosen, incoming, now, size_limit)
   size = Int(header_size(next_footprint(written, incoming)))
+
+  prove every at, clear in clears { is_lost(clear.cookie(), losses) } by { has_a_last(clears, at) }
+  prove are_measured(losses, clears, keeping_all, losing_all, incoming)
+  proof savings_add_up(
+    changes, clears, needed, chosen, keeping_all, losing_all, written, incoming, now, size_limit,
+  )
+  proof savings_add_up(
+    changes, clears, losses, clears, keeping_all, losing_all, losing_all, incoming, now, size_limit,
+  )
 
   // A visitor who is already over the budget has to be able to sign out.
   if size > budget and size > header_size(incoming.footprint) {
@@ -98,10 +128,16 @@ pub fn headers(
 fn choose(losses: [Loss], footprint: i128, budget: Int) -> List<Loss> {
   claim every loss in result { losses.has(loss) }
   claim if header_size(footprint) <= budget { result.is_empty() }
+  claim if names_differ(losses) { names_differ(result) }
+  claim every loss in result { is_over(footprint - saved_by(result) + loss.saving, budget) }
+  claim if is_over(footprint - saved_by(result), budget) { saved_by(result) >= saved_by(losses) }
 
   var taken = List<Loss>(), left = footprint
-  for loss in losses {
-    invariant every other in taken { losses.has(other) }
+  for at, loss in losses {
+    invariant every other in taken { losses[..at].has(other) and other.saving > 0 }
+    invariant if names_differ(losses) { names_differ(taken) }
+    invariant left == footprint - saved_by(taken)
+    invariant if is_over(left, budget) { saved_by(taken) >= saved_by(losses[..at]) }
 
     if header_size(left) > budget and loss.saving > 0 {
       taken.push(loss)
@@ -111,8 +147,14 @@ fn choose(losses: [Loss], footprint: i128, budget: Int) -> List<Loss> {
 
   // A later loss may have made room for an earlier one. The most valuable get it first.
   var needed = List<Loss>()
-  for loss in reverse taken {
-    invariant every other in needed { losses.has(other) }
+  for at, loss in reverse taken {
+    invariant every other in needed {
+      taken[at..].has(other) and is_over(left + other.saving, budget)
+    }
+
+    invariant if names_differ(taken) { names_differ(needed) }
+    invariant left == footprint - saved_by(taken[..at]) - saved_by(needed)
+    invariant if is_over(left, budget) { left == footprint - saved_by(taken) }
 
     if header_size(left + loss.saving) <= budget { left += loss.saving } else { needed.push(loss) }
   }
@@ -137,8 +179,22 @@ fn next_footprint(lines: [Text], incoming: Incoming) -> Int {
 data Growths { by_name: Map<Text, Growth> }
 
 fn Growths.of(lines: [Text], incoming: Incoming) -> Growths {
+  claim every cookie: Cookie {
+    result.get(cookie) == budget_rules.growth_of(cookie, lines, incoming)
+  }
+
+  groups = lines.group_by(line => "{pieces.owner(header.name_of(line))}")
+  prove every cookie: Cookie {
+    (groups.get(cookie.name) else []) == rules.lines_for(lines, cookie)
+  }
+
   var by_name = Map<Text, Growth>()
-  for name, own in lines.group_by(line => "{pieces.owner(header.name_of(line))}") {
+  for name, own in groups {
+    invariant every other, _ in by_name { groups.has(other) }
+    invariant every other, group in groups {
+      _rest.has(other) or by_name.get(other) == budget_rules.growth(group, incoming)
+    }
+
     by_name[name] = growth(own, incoming)
   }
 

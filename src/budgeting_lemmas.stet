@@ -55,3 +55,240 @@ proof fn fewer_clears_succeed(
     }
   }
 }
+
+spec fn saved_by(losses: [Loss]) -> Int { losses.sum(loss => loss.saving) }
+
+spec fn is_over(footprint: Int, budget: Int) -> Bool { max(footprint - 2, 0) > budget }
+
+spec fn names_differ(losses: [Loss]) -> Bool {
+  every at in 0..losses.size {
+    every earlier in 0..at {
+      losses[earlier].clear.cookie().name != losses[at].clear.cookie().name
+    }
+  }
+}
+
+spec fn saves(loss: Loss, before: [Text], after: [Text], incoming: Incoming) -> Bool {
+  cookie = loss.clear.cookie()
+  loss.saving
+    == budget_rules.growth_of(cookie, before, incoming)
+      - budget_rules.growth_of(cookie, after, incoming)
+}
+
+spec fn are_measured(
+  losses: [Loss],
+  clears: [Change],
+  before: [Text],
+  after: [Text],
+  incoming: Incoming,
+) -> Bool {
+  names_differ(losses) and every loss in losses {
+    is_a_last(loss.clear, clears) and saves(loss, before, after, incoming)
+  }
+}
+
+spec fn is_lost(cookie: Cookie, losses: [Loss]) -> Bool {
+  any loss in losses { loss.clear.cookie().name == cookie.name }
+}
+
+spec fn are_owned(lines: [Text], changes: [Change]) -> Bool {
+  every line in lines {
+    any change in changes { rules.belongs_to(line, change.cookie()) }
+  }
+}
+
+// Taking one cookie's headers away takes its growth away, and leaves the other cookies' alone.
+proof fn set_aside(cookie: Cookie, lines: [Text], incoming: Incoming) {
+  spec rest = budget_rules.apart_from(cookie, lines)
+
+  claim budget_rules.growth(lines, incoming)
+    == budget_rules.growth(rest, incoming) + budget_rules.growth_of(cookie, lines, incoming)
+  claim every other: Cookie {
+    rules.lines_for(rest, other)
+      == if other.name == cookie.name { [] } else { rules.lines_for(lines, other) }
+  }
+
+  prove every other: Cookie {
+    rules.lines_for(rest, other)
+      == if other.name == cookie.name { [] } else { rules.lines_for(lines, other) }
+  } by {
+    leaves_others(cookie, other, lines)
+  }
+}
+
+proof fn leaves_others(cookie: Cookie, other: Cookie, lines: [Text]) {
+  claim rules.lines_for(budget_rules.apart_from(cookie, lines), other)
+    == if other.name == cookie.name { [] } else { rules.lines_for(lines, other) }
+
+  if lines.last() is some(line) {
+    leaves_others(cookie, other, lines[..lines.size - 1])
+    prove lines == lines[..lines.size - 1] + [line]
+    if rules.belongs_to(line, cookie) and rules.belongs_to(line, other) {
+      rules.has_one_owner(line, cookie, other)
+    }
+  }
+}
+
+// The order of different cookies' headers makes no difference.
+proof fn grow_alike(a: [Text], b: [Text], owners: [Change], incoming: Incoming) {
+  require are_owned(a, owners), are_owned(b, owners)
+  require every cookie: Cookie { rules.lines_for(a, cookie) == rules.lines_for(b, cookie) }
+  claim budget_rules.growth(a, incoming) == budget_rules.growth(b, incoming)
+  decreases owners.size
+
+  if owners.last() is some(last) {
+    cookie = last.cookie()
+    set_aside(cookie, a, incoming)
+    set_aside(cookie, b, incoming)
+    grow_alike(
+      budget_rules.apart_from(cookie, a),
+      budget_rules.apart_from(cookie, b),
+      owners[..owners.size - 1],
+      incoming,
+    )
+  }
+}
+
+proof fn differ_by(losses: [Loss], a: [Text], b: [Text], owners: [Change], incoming: Incoming) {
+  require are_owned(a, owners), are_owned(b, owners)
+  require names_differ(losses), every loss in losses { saves(loss, a, b, incoming) }
+  require every cookie: Cookie {
+    is_lost(cookie, losses) or rules.lines_for(a, cookie) == rules.lines_for(b, cookie)
+  }
+
+  claim budget_rules.growth(a, incoming) == budget_rules.growth(b, incoming) + saved_by(losses)
+  decreases losses.size
+
+  if losses.last() is some(last) {
+    cookie = last.clear.cookie()
+    set_aside(cookie, a, incoming)
+    set_aside(cookie, b, incoming)
+    differ_by(
+      losses[..losses.size - 1],
+      budget_rules.apart_from(cookie, a),
+      budget_rules.apart_from(cookie, b),
+      owners,
+      incoming,
+    )
+  } else {
+    grow_alike(a, b, owners, incoming)
+  }
+}
+
+// A cookie that's changed has a last change.
+proof fn has_a_last(changes: [Change], at: Int) {
+  require 0 <= at < changes.size
+
+  spec name = changes[at].cookie().name
+
+  claim any last, change in changes {
+    rules.is_last(changes, last) and change.cookie().name == name
+  }
+
+  if changes.find_last_where(change => change.cookie().name == name) is some(last) {
+    prove rules.is_last(changes, last)
+  }
+}
+
+// Changes to other cookies don't alter a cookie's headers.
+proof fn is_unaffected(
+  cookie: Cookie,
+  changes: [Change],
+  added: [Change],
+  before: [Text],
+  after: [Text],
+  incoming: Incoming,
+  now: Moment,
+  size_limit: Int,
+) {
+  require changes.size + added.size <= 1 << 48
+  require response.headers(changes, incoming, now, size_limit) returns a and a == before
+  require response.headers(changes + added, incoming, now, size_limit) returns b and b == after
+  require every change in added { change.cookie().name != cookie.name }
+  claim rules.lines_for(before, cookie) == rules.lines_for(after, cookie)
+
+  if changes.find_last_where(change => change.cookie().name == cookie.name) is some(last) {
+    prove rules.is_last(changes, last) and rules.is_last(changes + added, last)
+    prove (changes + added)[last] == changes[last]
+    prove rules.lines_for(before, changes[last].cookie())
+      == rules.lines_for(after, changes[last].cookie())
+    goes_by_name(before, cookie, changes[last].cookie())
+    goes_by_name(after, cookie, changes[last].cookie())
+  } else {
+    prove every line: Text, other: Cookie {
+      if rules.belongs_to(line, cookie) and rules.belongs_to(line, other) {
+        cookie.name == other.name
+      }
+    } by {
+      rules.has_one_owner(line, cookie, other)
+    }
+  }
+}
+
+proof fn goes_by_name(lines: [Text], a: Cookie, b: Cookie) {
+  require a.name == b.name
+  claim rules.lines_for(lines, a) == rules.lines_for(lines, b)
+}
+
+// Adding the clears of some losses saves just what they say, and sparing one gives that back.
+proof fn savings_add_up(
+  changes: [Change],
+  clears: [Change],
+  losses: [Loss],
+  chosen: [Change],
+  keeping_all: [Text],
+  losing_all: [Text],
+  written: [Text],
+  incoming: Incoming,
+  now: Moment,
+  size_limit: Int,
+) {
+  require changes.size + clears.size <= 1 << 48, changes.size + chosen.size <= 1 << 48
+  require response.headers(changes, incoming, now, size_limit) returns a and a == keeping_all
+  require response.headers(changes + clears, incoming, now, size_limit) returns b
+    and b == losing_all
+  require response.headers(changes + chosen, incoming, now, size_limit) returns c and c == written
+  require are_measured(losses, clears, keeping_all, losing_all, incoming)
+  require every loss in losses { is_a_last(loss.clear, chosen) }
+  require every change in chosen { is_lost(change.cookie(), losses) }
+  claim budget_rules.growth(keeping_all, incoming)
+    == budget_rules.growth(written, incoming) + saved_by(losses)
+  claim every loss in losses {
+    every cookie: Cookie {
+      if cookie.name == loss.clear.cookie().name {
+        budget_rules.growth(budget_rules.sparing(cookie, written, keeping_all), incoming)
+          == budget_rules.growth(written, incoming) + loss.saving
+      }
+    }
+  }
+
+  prove every loss in losses {
+    rules.lines_for(written, loss.clear.cookie())
+      == rules.lines_for(losing_all, loss.clear.cookie())
+  } by {
+    stays_last(loss.clear, changes, clears)
+    stays_last(loss.clear, changes, chosen)
+  }
+
+  prove every cookie: Cookie {
+    if not is_lost(cookie, losses) {
+      rules.lines_for(keeping_all, cookie) == rules.lines_for(written, cookie)
+    }
+  } by {
+    is_unaffected(cookie, changes, chosen, keeping_all, written, incoming, now, size_limit)
+  }
+
+  differ_by(losses, keeping_all, written, changes + chosen, incoming)
+  prove every loss in losses {
+    every cookie: Cookie {
+      if cookie.name == loss.clear.cookie().name {
+        budget_rules.growth(budget_rules.sparing(cookie, written, keeping_all), incoming)
+          == budget_rules.growth(written, incoming) + loss.saving
+      }
+    }
+  } by {
+    set_aside(cookie, written, incoming)
+    goes_by_name(written, cookie, loss.clear.cookie())
+    goes_by_name(keeping_all, cookie, loss.clear.cookie())
+  }
+}

@@ -53,6 +53,13 @@ pub fn is_piece_name(text: Str) -> Bool {
 
 // The declared cookie that a name belongs to: "cart" for both "cart" and "cart.1".
 pub fn owner(name: Str) -> Str {
+  claim every head: Text {
+    if not names_a_piece(head) {
+      (result == head)
+        == (name == head or any number: Int { number >= 1 and name == head + suffix(number) })
+    }
+  }
+
   if is_piece_name(name) { name.cut_last('.').0 } else { name }
 }
 
