@@ -70,6 +70,7 @@ cookie's `name` and a `reason`:
 | `:limit_too_small(needed)` | The limit leaves no room to split this cookie or delete its pieces |
 | `:too_many_pieces(needed)` | The value needs more than `max_pieces` |
 | `:expiry_out_of_range` | The cookie would expire outside the years 1970 to 9999 |
+| `:over_budget(size)` | Only with a budget: the next Cookie header would reach this size. See below |
 
 ## Large values
 
@@ -83,6 +84,50 @@ Declare `max_pieces` for a cookie that can grow large, if either of these applie
   are never read as part of a later value, but they stay in the browser. With `max_pieces`, each change
   deletes every unused piece up to that number, sent or not.
 - **Visitors control its size.** Many servers refuse a Cookie header of over 8 KB, about two full pieces.
+
+## Keeping the next request within a budget
+
+Cookies that each fit can still add up to a Cookie header that a server refuses, which locks the
+visitor out. To prevent that, call
+`headers_within_budget(changes, incoming, now, budget, expendable = [], size_limit = 4096)` in place of
+`headers`. The budget is in bytes, and doesn't count `Cookie: `.
+
+```stet
+import local/cookieheaders { Change, Cookie, Incoming, headers_within_budget }
+
+fn main() {
+  incoming = Incoming.parse("tip=1; seen=0123456789; sid=abc")
+  changes = [Change.set(Cookie.declare("cart"), "tea")]
+
+  // These may be cleared to make room. The least valuable comes first.
+  expendable = [Cookie.declare("tip"), Cookie.declare("seen")]
+
+  // A real budget is a little under your server's limit, such as 8000.
+  answer = headers_within_budget(changes, incoming, Clock.now(), 33, expendable)
+
+  // This sets cart and deletes seen, which leaves room for tip. The size is 24.
+  for header in answer.headers { Console.print("Set-Cookie: {header}") }
+  Console.print("gave up {answer.given_up}, and expect {answer.expected_size} bytes")
+}
+```
+
+**Counting.** A request's size counts every part between semicolons that isn't empty, without the
+whitespace at its ends, plus two bytes between parts. That includes repeats, malformed parts and other
+applications' cookies. For the expected size, each header removes the shortest sent pair of its name,
+and each that sets adds its `name=content` as written, whatever its scope. **This can't see cookies that
+weren't sent, or tell which scope a sent one has,** so leave room for any that only other paths or
+hosts get.
+
+**Giving up** a cookie is a `:clear` of it after your changes, so it goes with its pieces, even if this
+response set it.
+1. While the size is over the budget, the next listed cookie is given up, unless that would save nothing.
+2. Then each of those is spared, last to first, if the size fits the budget with it kept.
+3. A size that's still over is answered if it's no larger than the request's, so a sign-out always works.
+4. Otherwise the call fails with `:over_budget(size)`. It names the changed cookie, not expendable, that
+   adds the most bytes net of those it removes, or on a tie the one changed first.
+
+The changes are first refused as `headers` would refuse them. Then the list is, if clearing all of it
+after them would be, even when there's room to spare.
 
 ## What's proved
 
@@ -100,6 +145,17 @@ Declare `max_pieces` for a cookie that can grow large, if either of these applie
   would expire out of range, has a `max_pieces` and a value too large for one header, or leaves under
   100 bytes of the limit beside its name, scope and protections. For those last two, just where
   refusal begins is only tested.
+
+**Of every call of `headers_within_budget`** (cookieheaders.stet, in the terms of src/budget_rules.stet):
+- The expected size is counted as above, from the text of the request and of the returned headers. It's
+  within the budget, or no larger than the request's.
+- The headers are those that `headers` writes for the changes and then a clear of each cookie given up,
+  and those are all listed. So all that's proved of `headers`, above and below, holds of them too.
+- None that's given up could be spared: with its headers put back as they'd be without a budget, the
+  size would be over. If everything fits, nothing is given up, and the headers are just those.
+- The changes' refusals come first, and then those of clearing the whole list. The only other is
+  `:over_budget`, which names a changed cookie that isn't listed. It never comes if giving up the whole
+  list would leave a size within the budget, or no larger than the request's.
 
 **Of reading** (src/request.stet):
 - `Incoming.parse` finds every `name=content` pair whose name is text, and nothing else. A name is
@@ -121,7 +177,8 @@ Declare `max_pieces` for a cookie that can grow large, if either of these applie
   accepted.
 - No name, path, domain, encoded value, index or piece holds a semicolon, a space or a control
   character. No name holds `=`, or is that of another cookie's piece.
-- No index or sum in the package's own code can go out of range.
+- No index or sum in the package's own code can go out of range. That a response adds or removes at
+  most 2^56 bytes is checked on every budgeted call.
 
 ## What's only tested
 
@@ -129,6 +186,10 @@ Declare `max_pieces` for a cookie that can grow large, if either of these applie
   of each cookie and nothing else. tests/ plays generated visits, evictions, overlapping responses and
   one name under several paths and hosts through a model of a browser. The model has no cross-site
   requests, and no test uses a real browser.
+- That the expected size is exactly that of the next Cookie header, for that model browser when it sends
+  all its cookies and holds them under their declared scopes.
+- Which cookies a budget gives up when there's a choice, and their order. Also the exact size in a
+  refusal, that there's always a cookie for it to name, and which. These are compared with a slow model.
 - That a mix of two values fails the checksum. Two can have the same 64 bits, so it can't be proved.
 - Whether an unreadable value is reported as damaged or ambiguous, and which missing piece is named.
 - Which names, paths and domains are well-formed.
