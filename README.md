@@ -122,7 +122,7 @@ hosts get.
 response set it.
 1. While the size is over the budget, the next listed cookie is given up, unless that would save nothing.
 2. Then each of those is spared, last to first, if the size fits the budget with it kept.
-3. A size that's still over is answered if it's no larger than the request's, so a sign-out always works.
+3. A size that's still over is answered if it's no larger than the request's, so a sign-out still works.
 4. Otherwise the call fails with `:over_budget(size)`. It names the changed cookie, not expendable, that
    adds the most bytes net of those it removes, or on a tie the one changed first.
 

@@ -146,7 +146,6 @@ pub proof fn a_cleared_cookie_is_absent(
     prove rules.carries_out(own, changes[at], incoming, now)
     prove rules.clears(own, cookie, incoming)
     deletion_is_read(cookie.name, cookie.attributes)
-    prove sent(next, cookie.name).is_empty()
     prove every number: Int {
       if number >= 1 { sent(next, cookie.name + pieces.suffix(number)).is_empty() }
     } by {
@@ -164,10 +163,6 @@ proof fn unsent_is_absent(cookie: Cookie, next: [u8]) {
   }
 
   claim Incoming.parse(next).read(cookie) == :absent
-
-  incoming = Incoming.parse(next)
-  prove not incoming.has(cookie.name)
-  prove every number: Int { not incoming.has_piece(cookie.name, number) }
 }
 
 proof fn deletion_is_read(name: [u8], attributes: Attributes) {

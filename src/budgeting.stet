@@ -96,6 +96,9 @@ pub fn headers(
   // No two cookies share a header, so what one loss saves doesn't depend on the others.
   if_kept = Growths.of(keeping_all, incoming)
   if_lost = Growths.of(losing_all, incoming)
+
+  // A cookie that's listed twice keeps its first place, but its last spelling, which is the one
+  // that was just checked against the limit.
   losses = response.combine(clears)
     .map(clear => Loss { clear, saving: if_kept.get(clear.cookie()) - if_lost.get(clear.cookie()) })
 
@@ -105,6 +108,7 @@ pub fn headers(
   written = response.headers(changes + chosen, incoming, now, size_limit)
   size = Int(header_size(next_footprint(written, incoming)))
 
+  // The savings add up to the real difference, both for the chosen losses and for all of them.
   prove every at, clear in clears { is_lost(clear.cookie(), losses) } by { has_a_last(clears, at) }
   prove are_measured(losses, clears, keeping_all, losing_all, incoming)
   proof savings_add_up(

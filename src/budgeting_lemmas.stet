@@ -3,13 +3,7 @@
 
 part of budgeting
 
-// Whether each chosen change is the last to its cookie among `clears`.
-spec fn is_choice(chosen: [Change], clears: [Change]) -> Bool {
-  every change in chosen {
-    any at, clear in clears { rules.is_last(clears, at) and clear == change }
-  }
-}
-
+// Whether this is the last change to its cookie.
 spec fn is_a_last(change: Change, changes: [Change]) -> Bool {
   any at, other in changes { rules.is_last(changes, at) and other == change }
 }
@@ -17,15 +11,9 @@ spec fn is_a_last(change: Change, changes: [Change]) -> Bool {
 proof fn stays_last(change: Change, earlier: [Change], later: [Change]) {
   require is_a_last(change, later)
   claim is_a_last(change, earlier + later)
-
-  prove every at, other in later {
-    if rules.is_last(later, at) {
-      rules.is_last(earlier + later, earlier.size + at)
-        and (earlier + later)[earlier.size + at] == other
-    }
-  }
 }
 
+// Each cookie's last change has already been accepted, by one of the two earlier calls.
 proof fn fewer_clears_succeed(
   changes: [Change],
   clears: [Change],
@@ -37,22 +25,9 @@ proof fn fewer_clears_succeed(
   require changes.size + clears.size <= 1 << 48
   require response.headers(changes, incoming, now, size_limit) returns _
   require response.headers(changes + clears, incoming, now, size_limit) returns _
-  require is_choice(chosen, clears)
+  require every change in chosen { is_a_last(change, clears) }
   claim if changes.size + chosen.size <= 1 << 48 {
     not (response.headers(changes + chosen, incoming, now, size_limit) fails _)
-  }
-
-  all = changes + chosen
-  prove every change in chosen { is_a_last(change, changes + clears) } by {
-    stays_last(change, changes, clears)
-  }
-
-  prove every change in all { (changes + clears).has(change) }
-  prove rules.all_agree(all)
-  prove every at, change in all {
-    if rules.is_last(all, at) {
-      is_a_last(change, changes) or is_a_last(change, changes + clears)
-    }
   }
 }
 
@@ -75,6 +50,7 @@ spec fn saves(loss: Loss, before: [Text], after: [Text], incoming: Incoming) -> 
       - budget_rules.growth_of(cookie, after, incoming)
 }
 
+// Whether each loss is the last clear of a different cookie, with the right saving.
 spec fn are_measured(
   losses: [Loss],
   clears: [Change],
@@ -122,7 +98,6 @@ proof fn leaves_others(cookie: Cookie, other: Cookie, lines: [Text]) {
 
   if lines.last() is some(line) {
     leaves_others(cookie, other, lines[..lines.size - 1])
-    prove lines == lines[..lines.size - 1] + [line]
     if rules.belongs_to(line, cookie) and rules.belongs_to(line, other) {
       rules.has_one_owner(line, cookie, other)
     }
@@ -149,6 +124,7 @@ proof fn grow_alike(a: [Text], b: [Text], owners: [Change], incoming: Incoming) 
   }
 }
 
+// If only the lost cookies' headers differ, the growths differ by what those save.
 proof fn differ_by(losses: [Loss], a: [Text], b: [Text], owners: [Change], incoming: Incoming) {
   require are_owned(a, owners), are_owned(b, owners)
   require names_differ(losses), every loss in losses { saves(loss, a, b, incoming) }
@@ -208,10 +184,6 @@ proof fn is_unaffected(
   claim rules.lines_for(before, cookie) == rules.lines_for(after, cookie)
 
   if changes.find_last_where(change => change.cookie().name == cookie.name) is some(last) {
-    prove rules.is_last(changes, last) and rules.is_last(changes + added, last)
-    prove (changes + added)[last] == changes[last]
-    prove rules.lines_for(before, changes[last].cookie())
-      == rules.lines_for(after, changes[last].cookie())
     goes_by_name(before, cookie, changes[last].cookie())
     goes_by_name(after, cookie, changes[last].cookie())
   } else {
