@@ -1,11 +1,14 @@
 # Notes
 
 ## Open questions
-None.
+- Should a former path that's the same as the path be refused? Deleting there would remove the value
+  that was just set, against rules 3 and 4. For now it's accepted and adds no headers, since the
+  cookie's own headers already delete all else there. It still conflicts with having no former path.
 
 ## Rules that must always hold
 1. No header is larger than the size limit.
-2. A cookie is deleted under the path and domain that it was declared with.
+2. A cookie is deleted under the path and domain that it was declared with, and otherwise only under
+   its former path, with the same domain.
 3. Shrinking or clearing a value leaves no stale piece behind, and deletes no piece that's needed.
    The exception is under `max_pieces`, below.
 4. The next request gives back exactly the value that was set last.
@@ -14,12 +17,14 @@ None.
 6. Contradictory attributes are refused, and no name, path, domain or value can smuggle one in.
 7. A cookie that nobody changed is left alone, unless it's given up for a budget.
 8. A budgeted answer's expected size is within the budget, or no larger than the request's. For a
-   browser that sends all its cookies, held under their declared scopes, it's the exact size of the
-   next Cookie header.
+   browser that sends all its cookies, held under their declared scopes or former paths, it's the
+   exact size of the next Cookie header.
 9. Only listed cookies are given up, each one whole, and none that could be spared within the budget.
    If everything fits, the headers are just those written without a budget.
 10. Every promise about headers holds of budgeted ones too, with a cookie given up counting as
     cleared.
+11. After a change to a cookie, nothing is left under its former path that clearing it there would
+    have removed. The exception is the value just set, if the two paths are the same.
 
 ## Other rules
 - `max_pieces` has no default. Without it:
@@ -27,6 +32,8 @@ None.
     outside the cookie's path, when SameSite holds the cookie back, when another response lands first,
     and when a client cuts its Cookie header short, as curl does at 8 KB. A cleared cookie then reads
     as `:incomplete(0)`, until a change that sees those pieces.
+  - Pieces under a former path stay in the same way. Within that path they can also make a new value
+    that has pieces read as `:ambiguous`, or as `:damaged` with `:keep_first`.
   - Only a budget limits a value's size. 1 MB takes 248 cookies, which is more than a browser keeps
     for a site, so it may evict others.
 - The last change to a cookie wins, with its lifetime.
@@ -37,9 +44,11 @@ None.
 - Lifetimes are written in whole seconds, as both Max-Age and Expires. One of over 400 days is
   written as given, though browsers shorten it.
 - A size limit above 4096 acts as 4096, since browsers may drop larger cookies.
-- Whether a limit is too small depends on neither the value nor the request's cookies.
+- Whether a limit is too small depends on neither the value nor the request's cookies. It has to
+  leave room for the deletions under a former path too, and a refusal gives the size that suits both
+  paths.
 - Headers come in the order in which their cookies were first changed. For each cookie, the declared
-  name comes first, then its pieces, then the deletions.
+  name comes first, then its pieces, then the deletions, and last those under its former path.
 - Every change writes its headers, even if the request already had that value or lacked the cookie.
 - ASCII whitespace around a sent name or content is ignored. Quotes around a content are kept.
 - A name that's sent twice with different contents reads as `:ambiguous`, unless the caller passes
@@ -50,8 +59,10 @@ None.
 - Pieces with no index read as `:incomplete(0)`.
 - Domains that differ only in case or a leading dot don't conflict. The last change's spelling is
   written.
-- Changes to one name under two scopes are refused, so to move a cookie, clear the old declaration in
-  one call of `headers` and set the new in another.
+- Changes to one name under two scopes are refused, so to move a cookie to another domain, clear the
+  old declaration in one call of `headers` and set the new in another.
+- In an expected size, no sent pair is removed twice. A name's second header, which is for the former
+  path, removes its second shortest pair, or nothing if only one was sent.
 - In a request's size, whitespace beside a pair's `=` counts. A part with no `=` has no name, so no
   header removes it.
 - When a refusal for the budget compares what changes add, each pair that's added or removed counts
