@@ -77,6 +77,9 @@ const variations: List<Attributes> = [
   Attributes {},
   Attributes { path: "/x" },
   Attributes { path: "/X" },
+  Attributes { former_path: "/" },
+  Attributes { former_path: "/shop" },
+  Attributes { former_path: "/old" },
   Attributes { domain: "x" },
   Attributes { domain: "y" },
   Attributes { secure: false },

@@ -23,6 +23,8 @@ pub type SameSite = strict | lax | cross_site
 
 pub data Attributes {
   path: Text = "/",
+  // The path that the cookie had before it moved. Each change deletes the copy that's left there.
+  former_path: Text? = none,
   // With none, only the host that set the cookie gets it, and not its subdomains.
   domain: Text? = none,
   lifetime: Lifetime = :session,
@@ -56,6 +58,7 @@ pub type Cookie { pub readonly name: Text, pub readonly attributes: Attributes }
   claim is_consistent(@name, @attributes)
   claim not @name.has('=') and not pieces.names_a_piece(@name)
   claim is_one_field(@name) and is_one_field(@attributes.path)
+  claim if @attributes.former_path is some(path) { is_one_field(path) }
   claim if @attributes.domain is some(domain) { is_one_field(domain) }
   claim if @attributes.lifetime is :lasting(duration) { duration >= 1s }
 
@@ -79,6 +82,7 @@ fn malformation(name: Str, attributes: Attributes) -> DeclarationError? {
   if not is_token(name) { return :invalid_name }
   if pieces.is_piece_name(name) { return :reserved_name }
   if not is_path(attributes.path) { return :invalid_path }
+  if attributes.former_path is some(path) and not is_path(path) { return :invalid_path }
   if attributes.domain is some(domain) and not is_domain(domain) { return :invalid_domain }
   if attributes.lifetime is :lasting(duration) and duration < 1s { return :lifetime_too_short }
   none
@@ -120,17 +124,23 @@ fn contradiction(name: Str, attributes: Attributes) -> DeclarationError? {
     return :prefix_needs_host_scope
   }
 
+  if is_host and attributes.former_path is some(path) and path != "/" {
+    return :prefix_needs_host_scope
+  }
+
   none
 }
 
 // What browsers ask of a cookie's attributes before they store it.
 spec fn is_consistent(name: Str, attributes: Attributes) -> Bool {
-  Attributes { path, domain, secure, http_only, same_site, partitioned, .. } = attributes
+  Attributes { path, former_path, domain, secure, http_only, same_site, partitioned, .. } =
+    attributes
   lower_name = name.lower_ascii()
 
   (if same_site is :cross_site or partitioned { secure })
     and (if lower_name.starts_with("__secure-") { secure })
     and (if lower_name.starts_with("__host-") { secure and path == "/" and domain is none })
+    and (if lower_name.starts_with("__host-") and former_path is some(former) { former == "/" })
     and (if lower_name.starts_with("__http-") { secure and http_only })
     and (if lower_name.starts_with("__host-http-") { secure and http_only })
 }

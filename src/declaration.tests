@@ -97,3 +97,29 @@ test "each character is allowed only where browsers take it" {
       == (byte is 'a'..='z' | 'A'..='Z' | '0'..='9' | '-' | '_' | '.')
   }
 }
+
+fn refusal(name: Str, attributes: Attributes) -> DeclarationError? {
+  _ = Cookie.declare(name, attributes) catch error { return error }
+  none
+}
+
+expect Cookie.declare("sid").attributes.former_path is none
+expect Cookie.declare("sid", Attributes { former_path: "shop" }) fails :invalid_path
+expect refusal("__Host-sid", Attributes { former_path: "/shop" }) == :prefix_needs_host_scope
+
+test "a former path is refused just as that path would be, even among other mistakes" {
+  name = each("sid", "__Host-sid", "__HOST-Http-sid", "__Secure-sid", "sid.1", "")
+  others = each(
+    Attributes {},
+    Attributes { secure: false },
+    Attributes { http_only: false },
+    Attributes { domain: "a:80" },
+    Attributes { lifetime: :lasting(0s) },
+  )
+
+  paths: List<Text> = ["/", "/shop", "", "shop", "/;a", "/\n", "/".repeat(1024), "/".repeat(1025)]
+  for path in paths {
+    expect refusal(name, Attributes { ..others, former_path: path })
+      == refusal(name, Attributes { ..others, path })
+  }
+}

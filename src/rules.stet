@@ -153,6 +153,7 @@ pub spec fn is_within_max_pieces(cookie: Cookie, count: Int) -> Bool {
 pub spec fn conflict(a: Cookie, b: Cookie) -> Bool {
   a.name == b.name
     and (a.attributes.path != b.attributes.path
+      or a.attributes.former_path != b.attributes.former_path
       or stored_domain(a) != stored_domain(b)
       or a.attributes.secure != b.attributes.secure
       or a.attributes.http_only != b.attributes.http_only
