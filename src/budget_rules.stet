@@ -11,15 +11,22 @@ pub spec fn expected_size(lines: [Text], incoming: Incoming) -> Int {
   max(incoming.footprint + growth(lines, incoming) - "; ".size, 0)
 }
 
-// Each header removes the shortest sent pair of its name, and adds the pair that it sets.
+// Each header removes the shortest pair that its name has left, and adds the pair that it sets.
 pub spec fn growth(lines: [Text], incoming: Incoming) -> Int {
-  lines.sum(line => growth_from(line, incoming))
+  line = lines.last() else return 0
+  earlier = lines[..lines.size - 1]
+  growth(earlier, incoming) + growth_from(line, has_name(earlier, name_in(line)), incoming)
 }
 
-pub spec fn growth_from(line: [u8], incoming: Incoming) -> Int {
+pub spec fn has_name(lines: [Text], name: [u8]) -> Bool {
+  any line in lines { name_in(line) == name }
+}
+
+pub spec fn growth_from(line: [u8], is_second: Bool, incoming: Incoming) -> Int {
   opaque
   added = if is_deletion(line) { 0 } else { (name_in(line) + "=" + content_in(line) + "; ").size }
-  added - incoming.shortest(name_in(line))
+  shortest = incoming.shortest(name_in(line))
+  added - if is_second { shortest.second } else { shortest.first }
 }
 
 pub spec fn growth_of(cookie: Cookie, lines: [Text], incoming: Incoming) -> Int {

@@ -207,15 +207,17 @@ fn Growths.of(lines: [Text], incoming: Incoming) -> Growths {
 
 fn Growths.get(self, cookie: Cookie) -> Growth { @by_name.get(cookie.name) else 0 }
 
-// No name gets two headers, so each can remove the shortest pair of its own.
+// Each header removes the shortest pair of its name that an earlier header hasn't removed.
 fn growth(lines: [Text], incoming: Incoming) -> Growth {
   claim result == budget_rules.growth(lines, incoming)
 
-  var total: i128 = 0
+  var total: i128 = 0, seen = Set<Text>()
   for at, line in lines {
     invariant total == budget_rules.growth(lines[..at], incoming)
 
-    total -= incoming.least_footprint(header.name_of(line))
+    name = header.name_of(line)
+    shortest = incoming.least_footprints(name)
+    total -= if seen.add(name) { shortest.first } else { shortest.second }
     if header.pair_set_by(line) is some(pair) { total += request.footprint_of(pair) }
   }
 

@@ -24,9 +24,21 @@ pub type Reading =
 pub type Incoming { sent: Map<Text, Sent>, internal readonly footprint: Size }
 
 // What came under one name, in one pair or several.
-data Sent { held: Held, least_footprint: Size }
+data Sent { held: Held, shortest: Shortest }
 
 type Held = content(List<u8>) | ambiguous
+
+// The footprints of a name's two shortest pairs, with 0 for one that wasn't sent. No response has
+// more than two headers for a name, so none removes a third.
+internal data Shortest { first: Size = 0, second: Size = 0 }
+
+fn Shortest.add(edit self, footprint: Size) {
+  if footprint < @first {
+    (@first, @second) = (footprint, @first)
+  } else if @second == 0 or footprint < @second {
+    @second = footprint
+  }
+}
 
 // The bytes that a part takes in a Cookie header, with a separator. Unlike sizes, these add up.
 pub fn footprint_of(part: [u8]) -> Size {
@@ -47,7 +59,7 @@ pub fn Incoming.parse(header: [u8], repeats: Repeats = :report) -> Incoming {
   // Every part is measured, whatever it holds.
   claim result.footprint == header.parts(';').sum(part => footprint_in(part))
   claim every name: Text {
-    result.shortest(name) == shortest_in(header.parts(';'), name)
+    are_shortest(result.shortest(name), footprints_in(header.parts(';'), name))
   }
 
   var sent = Map<Text, Sent>(), total = 0
@@ -60,10 +72,10 @@ pub fn Incoming.parse(header: [u8], repeats: Repeats = :report) -> Incoming {
 
     invariant total == done.sum(part => footprint_in(part))
     invariant every other: Text {
-      (sent.get(other)?.least_footprint else 0) == shortest_in(done, other)
+      are_shortest(sent.get(other)?.shortest else Shortest {}, footprints_in(done, other))
     }
 
-    invariant every _, entry in sent { entry.least_footprint > 0 }
+    invariant every _, entry in sent { entry.shortest.first > 0 }
 
     spec done = done + [pair]
     footprint = footprint_of(pair.trim())
@@ -77,9 +89,9 @@ pub fn Incoming.parse(header: [u8], repeats: Repeats = :report) -> Incoming {
     held = Held.content(untrimmed.trim())
     if edit sent.get(name) is some(earlier) {
       if repeats is :report and earlier.held != held { earlier.held = :ambiguous }
-      earlier.least_footprint = min(earlier.least_footprint, footprint)
+      earlier.shortest.add(footprint)
     } else {
-      sent[name] = Sent { held, least_footprint: footprint }
+      sent[name] = Sent { held, shortest: Shortest { first: footprint } }
     }
   }
 
@@ -198,9 +210,8 @@ internal fn Incoming.listed_count(self, name: Str) -> u8? {
   u8.of((try pieces.parse_index(head)).count)
 }
 
-// Returns the footprint of the shortest pair that was sent under this name, or 0 if none was.
-internal fn Incoming.least_footprint(self, name: Str) -> Size {
-  @sent.get(name)?.least_footprint else 0
+internal fn Incoming.least_footprints(self, name: Str) -> Shortest {
+  @sent.get(name)?.shortest else Shortest {}
 }
 
 fn decoded(encoded: [u8]) -> Reading {
@@ -231,16 +242,29 @@ spec fn footprint_in(part: [u8]) -> Int {
   if part.trim().is_empty() { 0 } else { (part.trim() + "; ").size }
 }
 
-// The least footprint of the `name=content` pairs that have this name, or 0 if there are none.
-spec fn shortest_in(pairs: [[u8]], name: [u8]) -> Int {
-  last = pairs.last() else return 0
+// The footprints of the `name=content` pairs that have this name.
+spec fn footprints_in(pairs: [[u8]], name: [u8]) -> [Int] {
+  last = pairs.last() else return []
   (before, after) = last.cut('=')
-  earlier = shortest_in(pairs[..pairs.size - 1], name)
-  if before.trim() != name or after is none { return earlier }
-  if earlier == 0 { footprint_in(last) } else { min(earlier, footprint_in(last)) }
+  earlier = footprints_in(pairs[..pairs.size - 1], name)
+  if before.trim() != name or after is none { earlier } else { earlier + [footprint_in(last)] }
 }
 
-pub spec fn Incoming.shortest(self, name: [u8]) -> Int { @sent.get(name)?.least_footprint else 0 }
+spec fn are_shortest(shortest: Shortest, footprints: [Int]) -> Bool {
+  has_rank(shortest.first, 0, footprints) and has_rank(shortest.second, 1, footprints)
+}
+
+// Whether sorting the footprints would put this one at index `rank`. Past their end it's 0.
+spec fn has_rank(footprint: Int, rank: Int, footprints: [Int]) -> Bool {
+  if rank >= footprints.size { return footprint == 0 }
+  footprints.count(other => other < footprint)
+    <= rank
+    < footprints.count(other => other <= footprint)
+}
+
+internal spec fn Incoming.shortest(self, name: [u8]) -> Shortest {
+  @sent.get(name)?.shortest else Shortest {}
+}
 
 spec fn sums_up(sent: Held?, contents: [[u8]], repeats: Repeats) -> Bool {
   first = contents.first() else return sent is none
