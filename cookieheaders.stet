@@ -40,7 +40,8 @@ pub type Budgeted = budgeting.Budgeted
 
 // Returns the values of the Set-Cookie headers that carry out the changes. Send each as a header of
 // its own. Where several changes are to one cookie, the last wins. Pieces that a changed cookie no
-// longer needs are deleted, if `incoming` has them or an index that lists them.
+// longer needs are deleted, if `incoming` has them or an index that lists them. A changed cookie
+// that has a former path is also deleted there.
 //
 // None is longer than `size_limit` bytes, nor than 4096, beyond which a browser may drop a cookie.
 pub fn headers(
@@ -53,10 +54,11 @@ pub fn headers(
     every line in result { line.size <= size_limit and line.size <= 4096 }
   }
 
-  // Each header is for a changed cookie or one of its pieces, with the declared attributes.
+  // Each header is for a changed cookie or one of its pieces, with the declared attributes. Only a
+  // deletion can have the former path instead.
   claim if succeeds {
     every line in result {
-      any change in changes { rules.is_for(line, change.cookie()) }
+      any change in changes { rules.is_in_scope(line, change.cookie()) }
     }
   }
 
@@ -71,7 +73,7 @@ pub fn headers(
   }
 
   // No header undoes another, so a piece that's needed is never deleted.
-  claim if succeeds { rules.names_differ(result) }
+  claim if succeeds { rules.only_moves_repeat(result, changes) }
 
   // Conflicting declarations are refused, and nothing is refused without cause.
   claim if succeeds { rules.all_agree(changes) }

@@ -77,6 +77,20 @@ pub fn Cookie.declare(name: Str, attributes: Attributes = Attributes {}) -> Cook
 // The host that the domain names. Browsers ignore its case and a leading dot.
 internal fn Cookie.host(self) -> Text? { @attributes.domain?.trim_prefix(".").lower_ascii() }
 
+// The cookie as it was declared before it moved. A former path that's the same as the path is no
+// move, and deleting the cookie there would lose the value that was just set.
+internal fn Cookie.former(self) -> Cookie? {
+  claim (result is not none) == (@attributes.former_path is some(path) and path != @attributes.path)
+  claim if result is some(former) and @attributes.former_path is some(path) {
+    former.name == @name
+      and former.attributes == Attributes { ..@attributes, path, former_path: none }
+  }
+
+  path = try @attributes.former_path
+  if path == @attributes.path { return none }
+  Cookie { name: @name, attributes: Attributes { ..@attributes, path, former_path: none } }
+}
+
 // Finds a part of a declaration that's wrong by itself.
 fn malformation(name: Str, attributes: Attributes) -> DeclarationError? {
   if not is_token(name) { return :invalid_name }

@@ -43,11 +43,11 @@ pub ChangeError is Shown {
 
 pub fn headers(changes: [Change], incoming: Incoming, now: Moment, size_limit: Int) -> List<Text>
     fails ChangeError {
-  claim if succeeds { rules.names_differ(result) }
+  claim if succeeds { rules.only_moves_repeat(result, changes) }
   claim if succeeds { rules.all_fit(result, min(size_limit, browser_size_limit)) }
   claim if succeeds {
     every line in result {
-      any change in changes { rules.is_for(line, change.cookie()) }
+      any change in changes { rules.is_in_scope(line, change.cookie()) }
     }
   }
 
@@ -104,7 +104,7 @@ pub fn headers(changes: [Change], incoming: Incoming, now: Moment, size_limit: I
       rules.adds_to_one_cookie(all, added, change.cookie(), other.cookie())
     }
 
-    proof rules.names_still_differ(all, added, change.cookie())
+    proof rules.adds_no_other_repeat(all, added, change, changes)
     all.append(added)
   }
 
@@ -177,6 +177,22 @@ fn agree(a: Cookie, b: Cookie) -> Bool {
 fn headers_for(change: Change, incoming: Incoming, now: Moment, limit: Int) -> List<Text> {
   claim if fails error { rules.prevents(error, change, now, limit) }
   claim if succeeds { rules.carries_out(result, change, incoming, now) }
+  claim if succeeds {
+    every line in result { rules.is_in_scope(line, change.cookie()) }
+  }
+
+  claim if succeeds { rules.only_moves_repeat(result, [change]) }
+  claim if succeeds { rules.all_fit(result, limit) }
+
+  current = set_or_clear(change, incoming, now, limit)
+  former = change.cookie().former() else return current
+  current + clear(former, incoming, limit)
+}
+
+// Writes a change's headers for the cookie's present path.
+fn set_or_clear(change: Change, incoming: Incoming, now: Moment, limit: Int) -> List<Text> {
+  claim if fails error { rules.prevents(error, change, now, limit) }
+  claim if succeeds { rules.sets_or_clears(result, change, incoming, now) }
   claim if succeeds {
     every line in result { rules.is_for(line, change.cookie()) }
   }
@@ -290,11 +306,15 @@ fn stale_numbers(cookie: Cookie, incoming: Incoming, kept: Size) -> List<Int> {
 // set that can't be deleted.
 fn check_limit(cookie: Cookie, lifetime: Str, limit: Int) {
   to_set = overhead(cookie, lifetime) + pieces.min_room
-  to_delete = header.deletion(cookie.name, cookie.attributes).size + pieces.max_suffix_size
-  needed = max(to_set, to_delete)
+  var needed = max(to_set, room_to_delete(cookie))
+  if cookie.former() is some(former) { needed = max(needed, room_to_delete(former)) }
   if limit < needed {
     fail ChangeError { name: cookie.name, reason: :limit_too_small(needed) }
   }
+}
+
+fn room_to_delete(cookie: Cookie) -> Size {
+  header.deletion(cookie.name, cookie.attributes).size + pieces.max_suffix_size
 }
 
 // The size of the head's header, without its content.

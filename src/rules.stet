@@ -17,6 +17,20 @@ pub spec fn names_differ(lines: [Text]) -> Bool {
   }
 }
 
+// Whether a name gets a second header only to delete it under a changed cookie's former path.
+pub spec fn only_moves_repeat(lines: [Text], changes: [Change]) -> Bool {
+  every at in 0..lines.size {
+    every earlier in 0..at {
+      header.name_in(lines[earlier]) != header.name_in(lines[at])
+        or any change in changes { is_move(lines[earlier], lines[at], change.cookie()) }
+    }
+  }
+}
+
+spec fn is_move(first: Str, second: Str, cookie: Cookie) -> Bool {
+  is_for(first, cookie) and deletes_former(second, cookie)
+}
+
 pub spec fn is_last(changes: [Change], at: Int) -> Bool {
   0 <= at < changes.size and every later in at + 1..changes.size {
     changes[later].cookie().name != changes[at].cookie().name
@@ -32,6 +46,17 @@ pub spec fn belongs_to(line: Str, cookie: Cookie) -> Bool {
 // Whether it also has the declared scope and protections.
 pub spec fn is_for(line: Str, cookie: Cookie) -> Bool {
   belongs_to(line, cookie) and line.ends_with(header.declared(cookie.attributes))
+}
+
+// Whether the header deletes the cookie or a piece under a former path, which isn't its path.
+pub spec fn deletes_former(line: Str, cookie: Cookie) -> Bool {
+  belongs_to(line, cookie)
+    and cookie.former() is some(former)
+    and line == header.deletion_of(header.name_in(line), former.attributes)
+}
+
+pub spec fn is_in_scope(line: Str, cookie: Cookie) -> Bool {
+  is_for(line, cookie) or deletes_former(line, cookie)
 }
 
 pub spec fn lines_for(lines: [Text], cookie: Cookie) -> [Text] {
@@ -56,8 +81,19 @@ pub proof fn has_one_owner(line: Str, a: Cookie, b: Cookie) {
   }
 }
 
-// Whether the headers do what the change asks, and nothing else.
+// Whether the headers do what the change asks, then clear the cookie under any former path, and do
+// nothing else.
 pub spec fn carries_out(lines: [Text], change: Change, incoming: Incoming, now: Moment) -> Bool {
+  opaque
+  former = change.cookie().former() else return sets_or_clears(lines, change, incoming, now)
+  any current: List<Text>, deletions: List<Text> {
+    lines == current + deletions
+      and sets_or_clears(current, change, incoming, now)
+      and clears(deletions, former, incoming)
+  }
+}
+
+pub spec fn sets_or_clears(lines: [Text], change: Change, incoming: Incoming, now: Moment) -> Bool {
   opaque
   match change {
     :set(cookie, value) if not has_expired(cookie, now) => sets(lines, cookie, value, incoming, now)
@@ -196,6 +232,7 @@ pub spec fn prevents(error: ChangeError, change: Change, now: Moment, limit: Int
     :conflicting_declarations | :over_budget(_) => false
     :expiry_out_of_range => is_kept and header.ends_out_of_range(cookie.attributes.lifetime, now)
     :limit_too_small(needed) => lacks_room(cookie, limit, needed)
+      or (cookie.former() is some(former) and lacks_room(former, limit, needed))
     :too_many_pieces(needed) =>
       is_kept and not is_within_max_pieces(cookie, needed) and must_split(change, now, limit)
   }
@@ -232,8 +269,15 @@ pub proof fn adds_to_one_cookie(earlier: [Text], added: [Text], owner: Cookie, c
   }
 }
 
-pub proof fn names_still_differ(earlier: [Text], added: [Text], owner: Cookie) {
-  require names_differ(earlier), lines_for(earlier, owner).is_empty()
-  require names_differ(added), every line in added { belongs_to(line, owner) }
-  claim names_differ(earlier + added)
+pub proof fn adds_no_other_repeat(
+  earlier: [Text],
+  added: [Text],
+  change: Change,
+  changes: [Change],
+) {
+  require changes.has(change)
+  require only_moves_repeat(earlier, changes), lines_for(earlier, change.cookie()).is_empty()
+  require only_moves_repeat(added, [change])
+  require every line in added { belongs_to(line, change.cookie()) }
+  claim only_moves_repeat(earlier + added, changes)
 }

@@ -1,0 +1,139 @@
+// Examples of moving a cookie to another path, using only the package's public names.
+
+import cookieheaders { Attributes, Change, ChangeError, Cookie, Incoming, headers }
+import ./browser { Browser }
+
+const now = Browser {}.now
+const no_cookies = Incoming.parse("")
+const protections = "SameSite=Lax; Secure; HttpOnly"
+const expired = "Max-Age=0; Expires=Thu, 01 Jan 1970 00:00:00 GMT"
+
+fn moved(name: Str) -> Cookie { Cookie.declare(name, Attributes { former_path: "/shop" }) }
+
+fn setting(pair: Str, path: Str = "/") -> Text { "{pair}; Path={path}; {protections}" }
+
+fn deletion(name: Str, path: Str) -> Text { "{name}=; {expired}; Path={path}; {protections}" }
+
+fn Browser.request(self) -> Incoming { Incoming.parse(@cookie_header()) }
+
+fn Browser.visit(edit self, change: Change) {
+  for header in headers([change], @request(), @now, 200) { @receive(header) }
+}
+
+test "a cookie is deleted under its former path only once it's changed" {
+  sid = moved("sid")
+  incoming = Incoming.parse("sid=ann")
+  expect incoming.read(sid) == :complete("ann")
+  expect headers([], incoming, now) == []
+  expect headers([:set(sid, "bob")], incoming, now) == [
+    "sid=bob; Path=/; SameSite=Lax; Secure; HttpOnly",
+    "sid=; Max-Age=0; Expires=Thu, 01 Jan 1970 00:00:00 GMT; Path=/shop; SameSite=Lax; Secure; HttpOnly",
+  ]
+}
+
+test "signing out removes both copies, even if neither was sent" {
+  sid = moved("sid")
+  var browser = Browser {}
+  browser.receive(setting("sid=ann", "/shop"))
+  browser.receive(setting("sid=bob"))
+  expect browser.cookie_header() == "sid=ann; sid=bob" and browser.request().read(sid) == :ambiguous
+
+  written = headers([:clear(sid)], each(browser.request(), no_cookies), now)
+  expect written == [deletion("sid", "/"), deletion("sid", "/shop")]
+  for header in written { browser.receive(header) }
+  expect browser.request().read(sid) == :absent
+}
+
+test "a set whose deadline has come removes both copies" {
+  sid = Cookie.declare("sid", Attributes { former_path: "/shop", lifetime: :until(now) })
+  expect headers([:set(sid, "bob")], no_cookies, now)
+    == [deletion("sid", "/"), deletion("sid", "/shop")]
+}
+
+test "the same pieces go from the former path, whatever the new value needs" {
+  incoming = Incoming.parse("cart=^2^0123456789abcdef; cart.1=aa")
+  former = ["cart", "cart.1", "cart.2"].map(name => deletion(name, "/shop"))
+
+  large = "x".repeat(9000)
+  current = headers([:set(Cookie.declare("cart"), large)], no_cookies, now)
+  expect current.map(line => "{line.cut('=').0}") == ["cart", "cart.1", "cart.2", "cart.3"]
+  expect headers([:set(moved("cart"), large)], incoming, now) == current + former
+
+  expect headers([:set(moved("cart"), "tea")], incoming, now)
+    == [setting("cart=tea"), deletion("cart.1", "/"), deletion("cart.2", "/")] + former
+}
+
+test "the added headers have the other attributes, and come before the next cookie's" {
+  cart = Cookie.declare("cart", Attributes {
+    path: "/store",
+    former_path: "/shop",
+    domain: "shop.example",
+    same_site: :strict,
+    max_pieces: 1,
+  })
+
+  rest = "Domain=shop.example; SameSite=Strict; Secure; HttpOnly"
+  expect headers([:set(cart, "tea"), :set(Cookie.declare("tip"), "1")], no_cookies, now) == [
+    "cart=tea; Path=/store; {rest}",
+    "cart.1=; {expired}; Path=/store; {rest}",
+    "cart=; {expired}; Path=/shop; {rest}",
+    "cart.1=; {expired}; Path=/shop; {rest}",
+    setting("tip=1"),
+  ]
+}
+
+test "two changes conflict unless they have the same former path" {
+  other = Cookie.declare("sid", Attributes { former_path: each("/old", none) })
+  expect headers([:set(moved("sid"), "bob"), :clear(other)], no_cookies, now) fails ChangeError {
+    name: "sid",
+    reason: :conflicting_declarations,
+  }
+}
+
+test "a former path that's the same as the path adds no headers, so the value stays" {
+  name = each("sid", "__Host-sid")
+  sid = Cookie.declare(name, Attributes { former_path: "/" })
+  value = "x".repeat(each(5, 500))
+  var browser = Browser {}
+  browser.visit(:set(sid, value))
+  expect browser.request().read(sid) == :complete(value)
+
+  plain = Cookie.declare(name)
+  incoming = browser.request()
+  expect headers([:set(sid, "y")], incoming, now) == headers([:set(plain, "y")], incoming, now)
+  expect headers([:clear(sid)], incoming, now) == headers([:clear(plain)], incoming, now)
+}
+
+test "a path that differs only in case or a last slash is another path" {
+  path: Text = each("/shop/", "/Shop")
+  var browser = Browser {}
+  browser.receive(setting("sid=ann", path))
+  browser.visit(:set(Cookie.declare("sid", Attributes { path: "/shop", former_path: path }), "bob"))
+  expect browser.jar.size == 1 and browser.cookie_header() == "sid=bob"
+}
+
+test "a refusal asks for the least limit that suits both paths" {
+  a = Cookie.declare(
+    "a",
+    each(
+      Attributes { path: "/", former_path: "/shop" },
+      Attributes { path: "/shop", former_path: "/" },
+    ),
+  )
+
+  changes = [each(Change.set(a, "x"), Change.set(a, "x".repeat(500)), Change.clear(a))]
+  incoming = Incoming.parse(each("", "a.{Int.max_value()}=x"))
+  expect headers(changes, incoming, now, 116).all(line => line.size <= 116)
+  expect headers(changes, incoming, now, each(0, 111, 112, 115)) fails ChangeError {
+    name: "a",
+    reason: :limit_too_small(116),
+  }
+}
+
+test "a limit that's too small for the former path is refused before the value is" {
+  a = Cookie.declare("a", Attributes { former_path: "/shop", max_pieces: 0 })
+  expect headers([:set(a, "x".repeat(500))], no_cookies, now, 115) fails ChangeError {
+    name: "a",
+    reason: :limit_too_small(116),
+  }
+}
