@@ -1,6 +1,6 @@
 // Examples of moving a cookie to another path, using only the package's public names.
 
-import cookieheaders { Attributes, Change, ChangeError, Cookie, Incoming, headers }
+import cookieheaders { Attributes, Change, ChangeError, Cookie, Incoming, Reading, headers }
 import ./browser { Browser }
 
 const now = Browser {}.now
@@ -136,4 +136,57 @@ test "a limit that's too small for the former path is refused before the value i
     name: "a",
     reason: :limit_too_small(116),
   }
+}
+
+// A value of no copies stands for clearing the cart.
+data Step { is_at_home: Bool, copies: Copies }
+type Copies = Int where 0 <= it <= 5
+
+test "a returning visitor ends up with just what a new one would have" (
+  old_copies: Copies,
+  steps: List<Step>,
+  has_max_pieces: Bool,
+) {
+  (from, to): (Text, Text) = each(("/shop", "/"), ("/", "/shop"))
+  max_pieces: u8? = if has_max_pieces { 8 } else { none }
+  shared = Attributes { domain: "shop.example", partitioned: true, max_pieces }
+  cart = Cookie.declare("cart", Attributes { ..shared, path: to, former_path: from })
+
+  var browser = Browser {}
+  old_cart = Cookie.declare("cart", Attributes { ..shared, path: from })
+  browser.visit(:set(old_cart, "a".repeat(100 * old_copies)))
+
+  for step in steps {
+    value = "b".repeat(100 * step.copies)
+    change: Change = if value.is_empty() { :clear(cart) } else { :set(cart, value) }
+    browser.path = if step.is_at_home { "/" } else { "/shop/cart" }
+
+    var cleared = copy browser
+    cleared.visit(:clear(old_cart))
+    browser.visit(change)
+    expect browser.jar.all((identity, _) => identity.scope.path == to or cleared.jar.has(identity))
+
+    // Otherwise a change from outside /shop may have left pieces there.
+    if has_max_pieces or not step.is_at_home {
+      var fresh = Browser {}
+      fresh.visit(change)
+      expected: Reading = if value.is_empty() { :absent } else { :complete(value) }
+      expect browser.jar == fresh.jar and fresh.request().read(cart) == expected
+    }
+  }
+}
+
+test "old pieces that a change couldn't see spoil a split value, until a change that sees them" {
+  cart = moved("cart")
+  value = "b".repeat(500)
+  var browser = Browser { path: "/" }
+  browser.visit(:set(Cookie.declare("cart", Attributes { path: "/shop" }), "a".repeat(500)))
+  browser.visit(:set(cart, value))
+
+  browser.path = "/shop"
+  expect browser.request().read(cart) == :ambiguous
+  expect Incoming.parse(browser.cookie_header(), :keep_first).read(cart) == :damaged
+
+  browser.visit(:set(cart, value))
+  expect browser.request().read(cart) == :complete(value)
 }
