@@ -7,15 +7,15 @@ import cookieheaders {
 
 const now = Moment.from_seconds(1_800_000_000)
 const no_cookies = Incoming.parse("")
-const defaults = "Path=/; SameSite=Lax; Secure; HttpOnly"
+const protections = "SameSite=Lax; Secure; HttpOnly"
 
 fn set(name: Str, value: Str) -> Change { :set(Cookie.declare(name), value) }
 fn clear(name: Str) -> Change { :clear(Cookie.declare(name)) }
 
-fn setting(pair: Str) -> Text { "{pair}; {defaults}" }
+fn setting(pair: Str) -> Text { "{pair}; Path=/; {protections}" }
 
-fn deletion(name: Str) -> Text {
-  "{name}=; Max-Age=0; Expires=Thu, 01 Jan 1970 00:00:00 GMT; {defaults}"
+fn deletion(name: Str, path: Str = "/") -> Text {
+  "{name}=; Max-Age=0; Expires=Thu, 01 Jan 1970 00:00:00 GMT; Path={path}; {protections}"
 }
 
 fn respond(request: Str, changes: [Change], budget: Int, listed: [Str] = []) -> Budgeted {
@@ -227,5 +227,50 @@ test "the changes are refused before the list, and the list before the budget" {
   expect headers_within_budget(changes[..1], no_cookies, now, 0, expendable) fails ChangeError {
     name: "a",
     reason: :conflicting_declarations,
+  }
+}
+
+fn moved(name: Str) -> Cookie { Cookie.declare(name, Attributes { former_path: "/shop" }) }
+
+test "a cookie that's given up goes from its former path too" {
+  tip = moved("tip")
+  expect headers_within_budget([:set(tip, "1"), set("sid", "abc")], no_cookies, now, 7, [tip])
+    == Budgeted {
+      headers: [deletion("tip"), deletion("tip", "/shop"), setting("sid=abc")],
+      given_up: ["tip"],
+      expected_size: 7,
+    }
+}
+
+test "a listed cookie that's kept isn't deleted under its former path" {
+  expect headers_within_budget([], Incoming.parse("tip=1; tip=2"), now, 12, [moved("tip")])
+    == Budgeted { headers: [], given_up: [], expected_size: 12 }
+}
+
+test "a moved cookie's headers remove up to two sent pairs, the shortest first" {
+  (request, next) = each(
+    ("x=1", "x=1; sid=bob"),
+    ("x=1; sid=ann", "x=1; sid=bob"),
+    ("x=1; sid=ann; sid=carol", "x=1; sid=bob"),
+    ("x=1; sid=carol; sid=ann; sid=dave", "x=1; sid=carol; sid=bob"),
+  )
+
+  changes = [Change.set(moved("sid"), "bob")]
+  expect headers_within_budget(changes, Incoming.parse(request), now, 99).expected_size == next.size
+}
+
+test "a deletion under a former path makes no room that isn't there" {
+  changes = [Change.set(moved("sid"), "carol")]
+  incoming = Incoming.parse("x=1; sid=ann")
+  expect headers_within_budget(changes, incoming, now, 13) fails ChangeError {
+    name: "sid",
+    reason: :over_budget(14),
+  }
+}
+
+test "a listed cookie's former path has to fit the limit, even with room to spare" {
+  expect headers_within_budget([], no_cookies, now, 8000, [moved("a")], 115) fails ChangeError {
+    name: "a",
+    reason: :limit_too_small(116),
   }
 }
