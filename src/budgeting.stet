@@ -214,6 +214,7 @@ fn growth(lines: [Text], incoming: Incoming) -> Growth {
   var total: i128 = 0, seen = Set<Text>()
   for at, line in lines {
     invariant total == budget_rules.growth(lines[..at], incoming)
+    invariant every other: Text { seen.has(other) == budget_rules.has_name(lines[..at], other) }
 
     name = header.name_of(line)
     shortest = incoming.least_footprints(name)

@@ -104,6 +104,15 @@ proof fn leaves_others(cookie: Cookie, other: Cookie, lines: [Text]) {
   }
 }
 
+// Headers with no name in common never compete for a sent pair.
+proof fn growths_add_up(a: [Text], b: [Text], incoming: Incoming) {
+  require every line in b { not budget_rules.has_name(a, header.name_in(line)) }
+  claim budget_rules.growth(a + b, incoming)
+    == budget_rules.growth(a, incoming) + budget_rules.growth(b, incoming)
+
+  if not b.is_empty() { growths_add_up(a, b[..b.size - 1], incoming) }
+}
+
 // The order of different cookies' headers makes no difference.
 proof fn grow_alike(a: [Text], b: [Text], owners: [Change], incoming: Incoming) {
   require are_owned(a, owners), are_owned(b, owners)
@@ -260,6 +269,11 @@ proof fn savings_add_up(
     }
   } by {
     set_aside(cookie, written, incoming)
+    growths_add_up(
+      budget_rules.apart_from(cookie, written),
+      rules.lines_for(keeping_all, cookie),
+      incoming,
+    )
     goes_by_name(written, cookie, loss.clear.cookie())
     goes_by_name(keeping_all, cookie, loss.clear.cookie())
   }

@@ -32,12 +32,9 @@ type Held = content(List<u8>) | ambiguous
 // more than two headers for a name, so none removes a third.
 internal data Shortest { first: Size = 0, second: Size = 0 }
 
-fn Shortest.add(edit self, footprint: Size) {
-  if footprint < @first {
-    (@first, @second) = (footprint, @first)
-  } else if @second == 0 or footprint < @second {
-    @second = footprint
-  }
+fn Shortest.including(self, footprint: Size) -> Shortest {
+  if footprint < @first { return Shortest { first: footprint, second: @first } }
+  if @second == 0 or footprint < @second { Shortest { ..self, second: footprint } } else { self }
 }
 
 // The bytes that a part takes in a Cookie header, with a separator. Unlike sizes, these add up.
@@ -89,7 +86,12 @@ pub fn Incoming.parse(header: [u8], repeats: Repeats = :report) -> Incoming {
     held = Held.content(untrimmed.trim())
     if edit sent.get(name) is some(earlier) {
       if repeats is :report and earlier.held != held { earlier.held = :ambiguous }
-      earlier.shortest.add(footprint)
+      proof adding_keeps_shortest(
+        earlier.shortest,
+        footprints_in(done[..done.size - 1], name),
+        footprint,
+      )
+      earlier.shortest = earlier.shortest.including(footprint)
     } else {
       sent[name] = Sent { held, shortest: Shortest { first: footprint } }
     }
@@ -244,6 +246,8 @@ spec fn footprint_in(part: [u8]) -> Int {
 
 // The footprints of the `name=content` pairs that have this name.
 spec fn footprints_in(pairs: [[u8]], name: [u8]) -> [Int] {
+  claim every footprint in result { footprint > 0 }
+
   last = pairs.last() else return []
   (before, after) = last.cut('=')
   earlier = footprints_in(pairs[..pairs.size - 1], name)
@@ -251,6 +255,7 @@ spec fn footprints_in(pairs: [[u8]], name: [u8]) -> [Int] {
 }
 
 spec fn are_shortest(shortest: Shortest, footprints: [Int]) -> Bool {
+  opaque
   has_rank(shortest.first, 0, footprints) and has_rank(shortest.second, 1, footprints)
 }
 
@@ -260,6 +265,26 @@ spec fn has_rank(footprint: Int, rank: Int, footprints: [Int]) -> Bool {
   footprints.count(other => other < footprint)
     <= rank
     < footprints.count(other => other <= footprint)
+}
+
+proof fn adding_keeps_shortest(shortest: Shortest, footprints: [Int], added: Size) {
+  require are_shortest(shortest, footprints), shortest.first > 0
+  require every footprint in footprints { footprint > 0 }
+  claim are_shortest(shortest.including(added), footprints + [added])
+
+  Shortest { first, second } = shortest
+  counts_rise(footprints, first, second)
+  counts_rise(footprints, second, first)
+  counts_rise(footprints, added, first)
+  counts_rise(footprints, first, added)
+  counts_rise(footprints, added, second)
+}
+
+proof fn counts_rise(footprints: [Int], low: Int, high: Int) {
+  claim footprints.count(other => other < low) <= footprints.count(other => other <= low)
+  claim if low < high {
+    footprints.count(other => other <= low) <= footprints.count(other => other < high)
+  }
 }
 
 internal spec fn Incoming.shortest(self, name: [u8]) -> Shortest {
