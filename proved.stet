@@ -12,9 +12,16 @@ spec fn sent(cookie_header: [u8], name: [u8]) -> [[u8]] {
   request.contents_in(cookie_header.parts(';'), name)
 }
 
-// Whether a Cookie header has each cookie that these headers set, and none that they delete.
+// Whether a Cookie header has each cookie that these headers set, and none that they only delete.
+// A name that's set under its path and deleted under its former path comes back once.
 spec fn obeys(cookie_header: [u8], lines: [Text]) -> Bool {
-  every line in lines { obeys_line(cookie_header, line) }
+  every line in lines { obeys_line(cookie_header, line) or is_replaced(line, lines) }
+}
+
+spec fn is_replaced(line: [u8], lines: [Text]) -> Bool {
+  opaque
+  is_deletion(line)
+    and any other in lines { name_in(other) == name_in(line) and not is_deletion(other) }
 }
 
 spec fn obeys_line(cookie_header: [u8], line: [u8]) -> Bool {
@@ -45,6 +52,7 @@ pub proof fn a_value_comes_back(
       and obeys(next, rules.lines_for(lines, cookie)) {
     own = rules.lines_for(lines, cookie)
     prove rules.carries_out(own, changes[at], incoming, now)
+    begins_with_the_value(own, cookie, value, incoming, now)
     prove every layout: Layout, lifetime: Text {
       if layout.carries(value)
           and header.states_lifetime(lifetime, cookie.attributes.lifetime, now)
@@ -54,6 +62,23 @@ pub proof fn a_value_comes_back(
     } by {
       layout_comes_back(own, cookie, value, layout, lifetime, now, next)
     }
+  }
+}
+
+// Any deletions under a former path come after the value's headers.
+proof fn begins_with_the_value(
+  lines: [Text],
+  cookie: Cookie,
+  value: Text,
+  incoming: Incoming,
+  now: Moment,
+) {
+  require rules.carries_out(lines, :set(cookie, value), incoming, now)
+  require not rules.has_expired(cookie, now)
+  claim any layout: Layout, lifetime: Text {
+    layout.carries(value)
+      and header.states_lifetime(lifetime, cookie.attributes.lifetime, now)
+      and rules.begins_by_writing(lines, cookie, layout, lifetime)
   }
 }
 
@@ -102,8 +127,9 @@ proof fn setting_comes_back(
 ) {
   require not name.has('='), is_one_field(content)
   require header.states_lifetime(lifetime, attributes.lifetime, now)
-  require line == header.setting_of(name, content, lifetime, attributes), obeys_line(next, line)
-  claim Incoming.parse(next).holds(name, content)
+  require line == header.setting_of(name, content, lifetime, attributes)
+  claim not is_deletion(line)
+  claim if obeys_line(next, line) { Incoming.parse(next).holds(name, content) }
 
   rest = (lifetime + header.declared(attributes))[1..]
   prove line == name + "=" + (content + ";" + rest)
@@ -111,7 +137,7 @@ proof fn setting_comes_back(
   // A live cookie has no Max-Age, or a positive one with no leading zero.
   prove not rest.starts_with(" Max-Age=0")
   prove name_in(line) == name and content_in(line) == content and not is_deletion(line)
-  prove sent(next, name) == [content]
+  prove if obeys_line(next, line) { sent(next, name) == [content] }
 }
 
 // A cookie that's cleared is gone, with all of its pieces. That supposes that the next request has
@@ -144,7 +170,8 @@ pub proof fn a_cleared_cookie_is_absent(
       and obeys(next, rules.lines_for(lines, cookie)) {
     own = rules.lines_for(lines, cookie)
     prove rules.carries_out(own, changes[at], incoming, now)
-    prove rules.clears(own, cookie, incoming)
+    only_deletes(own, changes[at], incoming, now)
+    prove every line in own { obeys_line(next, line) }
     deletion_is_read(cookie.name, cookie.attributes)
     prove every number: Int {
       if number >= 1 { sent(next, cookie.name + pieces.suffix(number)).is_empty() }
@@ -153,6 +180,44 @@ pub proof fn a_cleared_cookie_is_absent(
     }
 
     unsent_is_absent(cookie, next)
+  }
+}
+
+// A clear deletes the name and its pieces, and sets nothing under either path.
+proof fn only_deletes(lines: [Text], change: Change, incoming: Incoming, now: Moment) {
+  spec cookie = change.cookie()
+
+  require rules.carries_out(lines, change, incoming, now)
+  require change is :clear(_) or rules.has_expired(cookie, now)
+
+  claim every line in lines { is_deletion(line) }
+  claim lines.has(header.deletion_of(cookie.name, cookie.attributes))
+  claim every number: Int {
+    if number >= 1 and rules.may_hold(cookie, incoming, number) {
+      any line in lines { rules.deletes_piece(line, cookie, number) }
+    }
+  }
+
+  prove every part: List<Text>, cleared: Cookie {
+    if rules.clears(part, cleared, incoming) {
+      every line in part { is_deletion(line) }
+    }
+  } by {
+    clears_are_deletions(part, cleared, incoming)
+  }
+}
+
+proof fn clears_are_deletions(lines: [Text], cookie: Cookie, incoming: Incoming) {
+  require rules.clears(lines, cookie, incoming)
+  claim every line in lines { is_deletion(line) }
+
+  deletion_is_read(cookie.name, cookie.attributes)
+  prove every number: Int {
+    if number >= 1 {
+      is_deletion(header.deletion_of(cookie.name + pieces.suffix(number), cookie.attributes))
+    }
+  } by {
+    deletion_is_read(cookie.name + pieces.suffix(number), cookie.attributes)
   }
 }
 

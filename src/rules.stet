@@ -173,7 +173,7 @@ pub spec fn deletes_the_rest(lines: [Text], cookie: Cookie, incoming: Incoming, 
     }
 }
 
-spec fn deletes_piece(line: Str, cookie: Cookie, number: Int) -> Bool {
+pub spec fn deletes_piece(line: Str, cookie: Cookie, number: Int) -> Bool {
   line == header.deletion_of(cookie.name + pieces.suffix(number), cookie.attributes)
 }
 
