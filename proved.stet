@@ -257,3 +257,41 @@ pub proof fn other_cookies_are_left_alone(
     rules.has_one_owner(line, cookie, other)
   }
 }
+
+// A change leaves nothing under the former path that clearing the old declaration would remove.
+pub proof fn the_former_path_is_cleared(
+  changes: [Change],
+  at: Int,
+  incoming: Incoming,
+  now: Moment,
+  size_limit: Int,
+  former: Cookie,
+) {
+  require rules.is_last(changes, at)
+
+  spec cookie = changes[at].cookie()
+  spec path = former.attributes.path
+
+  require cookie.attributes.former_path == path, cookie.attributes.path != path
+  require former.name == cookie.name
+  require former.attributes == Attributes { ..cookie.attributes, path, former_path: none }
+
+  claim if headers(changes, incoming, now, size_limit) returns lines
+      and headers([:clear(former)], incoming, now, size_limit) returns deletions {
+    every deletion in deletions { lines.has(deletion) }
+  }
+
+  if headers(changes, incoming, now, size_limit) returns lines
+      and headers([:clear(former)], incoming, now, size_limit) returns deletions {
+    prove rules.is_last([:clear(former)], 0)
+    prove rules.lines_for(deletions, former) == deletions
+    rules.includes_former_clear(
+      rules.lines_for(lines, cookie),
+      deletions,
+      changes[at],
+      former,
+      incoming,
+      now,
+    )
+  }
+}

@@ -82,6 +82,26 @@ test "the added headers have the other attributes, and come before the next cook
   ]
 }
 
+test "the added headers are just those of clearing the old declaration, in order" (
+  listed: u8?,
+  sent: List<u8>,
+  size: u8?,
+) {
+  var request = sent.map(number => "cart.{number}=x").join("; ")
+  if listed is some(count) { request += "; cart=^{count}^0" }
+  incoming = Incoming.parse(request)
+
+  changes = [moved("cart"), Cookie.declare("cart")].map(cart => if size is some(count) {
+    Change.set(cart, "xyz".repeat(count))
+  } else {
+    :clear(cart)
+  })
+
+  old_cart = Cookie.declare("cart", Attributes { path: "/shop" })
+  expect headers(changes[..1], incoming, now, 200)
+    == headers(changes[1..], incoming, now, 200) + headers([:clear(old_cart)], incoming, now, 200)
+}
+
 test "two changes conflict unless they have the same former path" {
   other = Cookie.declare("sid", Attributes { former_path: each("/old", none) })
   expect headers([:set(moved("sid"), "bob"), :clear(other)], no_cookies, now) fails ChangeError {
