@@ -42,6 +42,7 @@ Call `headers` once for each response. demo/main.stet is another program to star
 | Attribute | Default | Otherwise |
 |-|-|-|
 | `path` | `"/"` | |
+| `former_path` | none | The path that it had before it moved. See below |
 | `domain` | none, for this host alone | A host name, which includes its subdomains |
 | `lifetime` | `:session` | `:lasting(duration)` or `:until(moment)` |
 | `secure`, `http_only` | true | |
@@ -49,10 +50,11 @@ Call `headers` once for each response. demo/main.stet is another program to star
 | `partitioned` | false | |
 | `max_pieces` | none | 0 to 255. See below |
 
-`Cookie.declare` fails with a `DeclarationError` for a malformed name, path or domain, a lifetime under
-a second, or a name like a piece's, such as `cart.1`. It also refuses these contradictions:
+`Cookie.declare` fails with a `DeclarationError` for a malformed name, path, former path or domain, a
+lifetime under a second, or a name like a piece's, such as `cart.1`. It also refuses these
+contradictions:
 - Not secure, but cross-site, partitioned, or named `__Secure-…`, `__Host-…` or `__Http-…`.
-- Named `__Host-…`, with a domain or a path other than `/`.
+- Named `__Host-…`, with a domain, or with a path or former path other than `/`.
 - Named `__Http-…` or `__Host-Http-…`, but not HTTP-only.
 
 It doesn't know your site's address. A browser silently drops a cookie whose domain doesn't cover the
@@ -67,7 +69,7 @@ cookie's `name` and a `reason`:
 | Reason | When |
 |-|-|
 | `:conflicting_declarations` | Two changes to one name differ in an attribute other than the lifetime |
-| `:limit_too_small(needed)` | The limit leaves no room to split this cookie or delete its pieces |
+| `:limit_too_small(needed)` | The limit leaves no room to split this cookie or delete its pieces, also under its former path |
 | `:too_many_pieces(needed)` | The value needs more than `max_pieces` |
 | `:expiry_out_of_range` | The cookie would expire outside the years 1970 to 9999 |
 | `:over_budget(size)` | Only with a budget: the next Cookie header would reach this size. See below |
@@ -84,6 +86,33 @@ Declare `max_pieces` for a cookie that can grow large, if either of these applie
   are never read as part of a later value, but they stay in the browser. With `max_pieces`, each change
   deletes every unused piece up to that number, sent or not.
 - **Visitors control its size.** Many servers refuse a Cookie header of over 8 KB, about two full pieces.
+
+## Moving a cookie to another path
+
+If you only change a cookie's path, returning visitors keep the old copy, and its value comes back after
+they sign out. So name the old path as the `former_path`:
+
+```stet
+import local/cookieheaders { Attributes, Cookie, Incoming }
+
+fn main() {
+  sid = Cookie.declare("sid", Attributes { path: "/", former_path: "/shop" })
+
+  // This sets sid under /, and deletes it under /shop.
+  for header in cookieheaders.headers([:set(sid, "bob")], Incoming.parse("sid=ann"), Clock.now()) {
+    Console.print("Set-Cookie: {header}")
+  }
+}
+```
+
+Whenever the cookie is set, cleared or given up, its headers are followed by those that would clear it
+under the former path, even if the request didn't carry it.
+- Reading is unchanged, so the old copy is still read until the cookie is next changed.
+- All changes to the name need the same former path, or they conflict.
+- A former path that's the same as the path adds no headers.
+- **If the old value may have had pieces, declare `max_pieces` too.** A request from outside the former
+  path doesn't show them, so they'd stay. Within that path they'd make a cleared cookie read as
+  `:incomplete(0)`, and a split value as `:ambiguous`, until a change that sees them.
 
 ## Keeping the next request within a budget
 
@@ -113,10 +142,10 @@ fn main() {
 
 **Counting.** A request's size counts every part between semicolons that isn't empty, without the
 whitespace at its ends, plus two bytes between parts. That includes repeats, malformed parts and other
-applications' cookies. For the expected size, each header removes the shortest sent pair of its name,
-and each that sets adds its `name=content` as written, whatever its scope. **This can't see cookies that
-weren't sent, or tell which scope a sent one has,** so leave room for any that only other paths or
-hosts get.
+applications' cookies. For the expected size, each header removes the shortest sent pair of its name
+that's left, if any, and each that sets adds its `name=content` as written, whatever its scope. **This
+can't see cookies that weren't sent, or tell which scope a sent one has,** so leave room for any that
+only other paths or hosts get.
 
 **Giving up** a cookie is a `:clear` of it after your changes, so it goes with its pieces, even if this
 response set it.
@@ -134,17 +163,20 @@ after them would be, even when there's room to spare.
 **Of every call of `headers`** (cookieheaders.stet, in the terms of src/rules.stet):
 - No header is longer than the limit, or than 4096 bytes.
 - Every header, deletions included, names a changed cookie or one of its pieces, and has the path,
-  domain and protections that the cookie was declared with. No name gets two headers.
+  domain and protections that the cookie was declared with. Only a deletion may have the former path
+  instead. No name gets a second header, except to delete it under a former path that isn't its path.
 - A cookie's last change decides its headers. `:set` writes the value under the declared name, or in
   pieces with their index there, all with the declared lifetime and within `max_pieces`. `:clear`
   deletes the declared name, and so does a `:set` whose deadline is in this second or an earlier one.
 - Every piece of a changed cookie that was sent, is listed by its index or is within `max_pieces` is
   deleted, unless the new value needs it. No other piece is deleted. An index counts if it isn't
   ambiguous and lists up to 255 pieces.
+- Those two points are about the cookie's path. If it has a different former path, its headers end by
+  deleting there the name, and then just the pieces that were sent, listed or within `max_pieces`.
 - Conflicting declarations are always refused. Any refusal names a changed cookie that does conflict,
   would expire out of range, has a `max_pieces` and a value too large for one header, or leaves under
-  100 bytes of the limit beside its name, scope and protections. For those last two, just where
-  refusal begins is only tested.
+  100 bytes of the limit beside its name, scope and protections, with its path or its former path. For
+  those last two, just where refusal begins is only tested.
 
 **Of every call of `headers_within_budget`** (cookieheaders.stet, in the terms of src/budget_rules.stet):
 - The expected size is counted as above, from the text of the request and of the returned headers. It's
@@ -167,31 +199,34 @@ after them would be, even when there's room to spare.
 
 **From one request to the next** (proved.stet):
 - A value that's set reads back exactly, if the next Cookie header has each of its cookies once, as it
-  was set, and none that was deleted.
+  was set, and none that was deleted without being set.
 - A cookie that's cleared reads as absent, if the next Cookie header has none of the deleted names,
   and no piece beyond `max_pieces` that the earlier request neither sent nor listed in such an index.
-- No header touches a declared cookie, or a piece of it, unless some change has that cookie's name.
+- A change to a cookie with a different former path writes every header that clearing its old
+  declaration would, for the same request.
+ cookie, or a piece of it, unless some change has that cookie's name.
 
 **Of declarations, and of the whole package:**
 - No `Cookie` has any of the contradictions above, and every well-formed declaration without them is
   accepted.
-- No name, path, domain, encoded value, index or piece holds a semicolon, a space or a control
-  character. No name holds `=`, or is that of another cookie's piece.
+- No name, path, former path, domain, encoded value, index or piece holds a semicolon, a space or a
+  control character. No name holds `=`, or is that of another cookie's piece.
 - No index or sum in the package's own code can go out of range. That a response adds or removes at
   most 2^56 bytes is checked on every budgeted call.
 
 ## What's only tested
 
 - That a browser does with the headers what those proofs suppose, and so ends up with the last value
-  of each cookie and nothing else. tests/ plays generated visits, evictions, overlapping responses and
-  one name under several paths and hosts through a model of a browser. The model has no cross-site
-  requests, and no test uses a real browser.
+  of each cookie and nothing else. tests/ plays generated visits, evictions, overlapping responses,
+  moves and one name under several paths and hosts through a model of a browser. The model has no
+  cross-site requests, and no test uses a real browser.
 - That the expected size is exactly that of the next Cookie header, for that model browser when it sends
-  all its cookies and holds them under their declared scopes.
+  all its cookies and holds them under their declared scopes or former paths.
 - Which cookies a budget gives up when there's a choice, and their order. Also the exact size in a
   refusal, that there's always a cookie for it to name, and which. These are compared with a slow model.
 - That a mix of two values fails the checksum. Two can have the same 64 bits, so it can't be proved.
 - Whether an unreadable value is reported as damaged or ambiguous, and which missing piece is named.
-- Which names, paths and domains are well-formed.
+- Which names, paths and domains are well-formed, and that a former path is refused just as that path
+  would be, with the same reason.
 - That a value is split only when it must be, how many pieces it needs, the smallest limit that's
-  accepted, and the order of different cookies' headers.
+  accepted, the order of deleted pieces, and that of different cookies' headers.
