@@ -51,7 +51,6 @@ pub proof fn a_value_comes_back(
       and headers(changes, incoming, now, size_limit) returns lines
       and obeys(next, rules.lines_for(lines, cookie)) {
     own = rules.lines_for(lines, cookie)
-    prove rules.carries_out(own, changes[at], incoming, now)
     begins_with_the_value(own, cookie, value, incoming, now)
     prove every layout: Layout, lifetime: Text {
       if layout.carries(value)
@@ -169,7 +168,6 @@ pub proof fn a_cleared_cookie_is_absent(
   if headers(changes, incoming, now, size_limit) returns lines
       and obeys(next, rules.lines_for(lines, cookie)) {
     own = rules.lines_for(lines, cookie)
-    prove rules.carries_out(own, changes[at], incoming, now)
     only_deletes(own, changes[at], incoming, now)
     prove every line in own { obeys_line(next, line) }
     deletion_is_read(cookie.name, cookie.attributes)
@@ -212,13 +210,6 @@ proof fn clears_are_deletions(lines: [Text], cookie: Cookie, incoming: Incoming)
   claim every line in lines { is_deletion(line) }
 
   deletion_is_read(cookie.name, cookie.attributes)
-  prove every number: Int {
-    if number >= 1 {
-      is_deletion(header.deletion_of(cookie.name + pieces.suffix(number), cookie.attributes))
-    }
-  } by {
-    deletion_is_read(cookie.name + pieces.suffix(number), cookie.attributes)
-  }
 }
 
 proof fn unsent_is_absent(cookie: Cookie, next: [u8]) {

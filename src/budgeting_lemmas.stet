@@ -247,6 +247,7 @@ proof fn savings_add_up(
     rules.lines_for(written, loss.clear.cookie())
       == rules.lines_for(losing_all, loss.clear.cookie())
   } by {
+    // The same clear is the cookie's last change in both calls.
     stays_last(loss.clear, changes, clears)
     stays_last(loss.clear, changes, chosen)
   }

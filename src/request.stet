@@ -276,10 +276,10 @@ proof fn adding_keeps_shortest(shortest: Shortest, footprints: [Int], added: Siz
   counts_rise(footprints, first, second)
   counts_rise(footprints, second, first)
   counts_rise(footprints, added, first)
-  counts_rise(footprints, first, added)
   counts_rise(footprints, added, second)
 }
 
+// A higher bound has at least as many footprints under it.
 proof fn counts_rise(footprints: [Int], low: Int, high: Int) {
   claim footprints.count(other => other < low) <= footprints.count(other => other <= low)
   claim if low < high {

@@ -85,6 +85,7 @@ pub fn headers(changes: [Change], incoming: Incoming, now: Moment, size_limit: I
   combined = combine(changes)
   var all = List<Text>()
   for at, change in combined {
+    // A later cookie's headers never disturb an earlier one's.
     invariant every done in combined[..at] {
       rules.carries_out(rules.lines_for(all, done.cookie()), done, incoming, now)
     }

@@ -282,6 +282,7 @@ pub proof fn adds_no_other_repeat(
   claim only_moves_repeat(earlier + added, changes)
 }
 
+// The declaration and the request decide which headers a clear has.
 pub proof fn includes_former_clear(
   lines: [Text],
   deletions: [Text],
@@ -294,19 +295,4 @@ pub proof fn includes_former_clear(
   require carries_out(lines, change, incoming, now)
   require carries_out(deletions, :clear(former), incoming, now)
   claim every deletion in deletions { lines.has(deletion) }
-
-  prove clears(deletions, former, incoming)
-  prove every others: List<Text> {
-    if clears(others, former, incoming) {
-      every deletion in deletions { others.has(deletion) }
-    }
-  } by {
-    clears_agree(deletions, others, former, incoming)
-  }
-}
-
-// The declaration and the request decide which headers a clear has.
-proof fn clears_agree(a: [Text], b: [Text], cookie: Cookie, incoming: Incoming) {
-  require clears(a, cookie, incoming), clears(b, cookie, incoming)
-  claim every line in a { b.has(line) }
 }
