@@ -160,31 +160,40 @@ after them would be, even when there's room to spare.
 
 ## What's proved
 
-**Of every call of `headers`** (cookieheaders.stet, in the terms of src/rules.stet):
+The proofs are about the text of the headers. What a browser does with them is only tested.
+
+**Of every call of `headers`** (cookieheaders.stet and proved.stet, in the terms of src/rules.stet):
 - No header is longer than the limit, or than 4096 bytes.
 - Every header, deletions included, names a changed cookie or one of its pieces, and has the path,
   domain and protections that the cookie was declared with. Only a deletion may have the former path
-  instead. No name gets a second header, except to delete it under a former path that isn't its path.
+  instead. A cookie that nobody changed is left alone, and so are its pieces.
+- A name gets one header at most under its path, and one under its former path.
 - A cookie's last change decides its headers. `:set` writes the value under the declared name, or in
   pieces with their index there, all with the declared lifetime and within `max_pieces`. `:clear`
   deletes the declared name, and so does a `:set` whose deadline is in this second or an earlier one.
-- Every piece of a changed cookie that was sent, is listed by its index or is within `max_pieces` is
-  deleted, unless the new value needs it. No other piece is deleted. An index counts if it isn't
-  ambiguous and lists up to 255 pieces.
-- Those two points are about the cookie's path. If it has a different former path, its headers end by
-  deleting there the name, and then just the pieces that were sent, listed or within `max_pieces`.
-- Conflicting declarations are always refused. Any refusal names a changed cookie that does conflict,
-  would expire out of range, has a `max_pieces` and a value too large for one header, or leaves under
-  100 bytes of the limit beside its name, scope and protections, with its path or its former path. For
-  those last two, just where refusal begins is only tested.
+- Under its path, a changed cookie's *known* pieces are deleted, unless the new value needs them. No
+  other piece is deleted. A piece is known if it was sent, is within `max_pieces`, or is listed by a
+  sent index that isn't ambiguous and lists up to 255.
+- If the cookie has a different former path, its headers end by deleting its name and just its known
+  pieces there. That's all that a clear under that path would write. **These deletions have the
+  cookie's present domain and protections,** so they can miss an old copy whose `domain` or
+  `partitioned` was different.
+- Conflicting declarations are always refused.
+- A refusal names a changed cookie, for one of these causes. For the last two, just where refusal
+  begins is only tested.
+  - Its declarations conflict.
+  - It would expire out of range.
+  - It has a `max_pieces`, and a value too large for one header.
+  - Its name, domain, protections and path, or former path, leave under 100 bytes of the limit.
 
 **Of every call of `headers_within_budget`** (cookieheaders.stet, in the terms of src/budget_rules.stet):
 - The expected size is counted as above, from the text of the request and of the returned headers. It's
-  within the budget, or no larger than the request's.
+  within the budget, or no larger than the request's. The real size can be larger, if the browser has
+  cookies that it didn't send, or one of the same name under another scope.
 - The headers are those that `headers` writes for the changes and then a clear of each cookie given up,
   and those are all listed. So all that's proved of `headers`, above and below, holds of them too.
-- None that's given up could be spared: with its headers put back as they'd be without a budget, the
-  size would be over. If everything fits, nothing is given up, and the headers are just those.
+- No cookie is given up needlessly: keeping any one of them would put the size over the budget. If
+  everything fits, nothing is given up, and the headers are the same as without a budget.
 - The changes' refusals come first, and then those of clearing the whole list. The only other is
   `:over_budget`, which names a changed cookie that isn't listed. It never comes if giving up the whole
   list would leave a size within the budget, or no larger than the request's.
@@ -198,28 +207,26 @@ after them would be, even when there's room to spare.
   of all the listed pieces, in order, and those match the index's checksum.
 
 **From one request to the next** (proved.stet):
-- A value that's set reads back exactly, if the next Cookie header has each of its cookies once, as it
-  was set, and none that was deleted without being set.
+- A value that's set reads back exactly, if the next Cookie header has its name and each of its pieces
+  just once, as they were set, and none of the leftover pieces that were deleted.
 - A cookie that's cleared reads as absent, if the next Cookie header has none of the deleted names,
-  and no piece beyond `max_pieces` that the earlier request neither sent nor listed in such an index.
-- A change to a cookie with a different former path writes every header that clearing its old
-  declaration would, for the same request.
- cookie, or a piece of it, unless some change has that cookie's name.
+  and no piece beyond the known ones.
 
 **Of declarations, and of the whole package:**
 - No `Cookie` has any of the contradictions above, and every well-formed declaration without them is
   accepted.
 - No name, path, former path, domain, encoded value, index or piece holds a semicolon, a space or a
   control character. No name holds `=`, or is that of another cookie's piece.
-- No index or sum in the package's own code can go out of range. That a response adds or removes at
-  most 2^56 bytes is checked on every budgeted call.
+- The package's own code never reads out of bounds, and its arithmetic never overflows. The exception
+  is a budget's running totals, which are checked on every call instead.
 
 ## What's only tested
 
 - That a browser does with the headers what those proofs suppose, and so ends up with the last value
   of each cookie and nothing else. tests/ plays generated visits, evictions, overlapping responses,
   moves and one name under several paths and hosts through a model of a browser. The model has no
-  cross-site requests, and no test uses a real browser.
+  cross-site requests, and no test uses a real browser. curl departs from it for a moved cookie, as
+  REVIEWS.md describes.
 - That the expected size is exactly that of the next Cookie header, for that model browser when it sends
   all its cookies and holds them under their declared scopes or former paths.
 - Which cookies a budget gives up when there's a choice, and their order. Also the exact size in a
