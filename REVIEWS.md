@@ -46,3 +46,53 @@ The program does what the ticket or NOTES.md says in each of these, but a user c
 
 On the open question in NOTES.md: a former path equal to the path adds no headers, as it says, and the
 value stays.
+
+## 2027-01-08, at 2e1efaa (a second look, where the first didn't go)
+
+**No bug found in the program.**
+
+### What I tried
+Again through callers outside the project.
+- 60,000 lifetimes against Python's calendar, with leap days, parts of a second, and clocks before 1970
+  and after 9999. Every Max-Age, date and refusal agreed.
+- 6,000 visitors whose responses overlapped and lost 3% of their headers, with old and moved
+  declarations mixed. None of 120,000 readings was a value that nobody set, and one change from within
+  each path always left just what a new visitor would have.
+- Every Unicode character as one value, under four limits, with the pieces shuffled. It read back
+  exactly, and each piece decoded alone. A split value cut short at any byte never read as part of itself.
+- Odd names, values, lifetimes, piece limits and moves over HTTP, with Go 1.26's jar, wget 1.21, curl
+  7.88.1 and Python 3.11. See 8, 9 and 13. There's still no real browser here.
+- README.md's three samples do what they say. A caller can't build or edit a `Cookie` to skip its checks.
+- Size: 16,000 changes with as many cookies sent took 1 s. That grows with their product.
+
+### For the owner to decide
+These are numbered on from the first review's, with the most important first.
+
+7. **Stet's own HTTP server doesn't take the package's input or output,** though README.md says that it
+   "suits any server". In a `server/http` route, `stet check` refuses both `request.header("cookie")` and
+   `response.add_header("set-cookie", line)`. The package has no `export fn`, so other languages can't
+   call it either. That server's documentation has opt-outs, `credentials.any_credential_text` and
+   `http.any_relay_trusted`, which I didn't try. Should README.md show a way that works?
+8. **A large `max_pieces` can undo another cookie's sign-out.** Set sid to "bob". Then, in one response,
+   clear a cart with `max_pieces: 49`, and clear sid. curl still sends `sid=bob`, since it ignores all
+   but the first 50 cookie headers. With 48 it works. With a former path, 24 is enough to fail. From 95,
+   Python refuses the whole response, with "got more than 100 headers". README.md offers 0 to 255, and
+   doesn't warn of this.
+9. **Go's jar never returns a cookie that lasts 293 years or more,** such as one `:until` the end of 9999,
+   which is a common way to say "forever". 292 years works, and the other three clients keep them all.
+   The header is valid, and NOTES.md says that long lifetimes are written as given.
+10. **Signing out from outside a cookie's path leaves a split value whole in the browser.** Set a token
+    under /app to 5,000 letters, without `max_pieces`, and clear it with an empty request, as from
+    /logout. Only the index goes. It reads as `:incomplete(0)`, but token.1 and token.2 are still sent,
+    and joining them gives the token. NOTES.md names the leftovers, but not that a secret survives.
+11. **Two budgeted calls can still lock a visitor out, with no move.** With a budget of 8000, set a cart
+    under /shop to 5,000 letters. Then set a token under / to 5,000, in a request to /login, which doesn't
+    carry the cart. The expected size is 5045, and the next request to /shop is 10,089 bytes. Listing
+    the cart as expendable changes nothing. README.md names this gap.
+12. **A budget that can't be met still gives up everything listed.** The request is another application's
+    `ads` of 8,100 letters, `tip=1` and `cart=tea`. With a budget of 8000 and tip and cart listed, both go,
+    even if cart was just set, and the size is still 8104. That visitor can never keep a cart. The
+    budget's ticket asked for this.
+13. **Smaller things.** curl takes `a` and `A` as one cookie, so clearing `A` loses `a`. And only a split
+    value has a checksum, so `c=green` cut short to `c=gree` reads as complete, though rule 5 in NOTES.md
+    says that part of a value never does. None of the four clients was seen to cut inside a pair.
