@@ -1,6 +1,8 @@
 // Examples of moving a cookie to another path, using only the package's public names.
 
-import cookieheaders { Attributes, Change, ChangeError, Cookie, Incoming, Reading, headers }
+import cookieheaders {
+  Attributes, Change, ChangeError, Cookie, Incoming, Reading, headers, headers_within_budget,
+}
 import ./browser { Browser }
 
 const now = Browser {}.now
@@ -210,3 +212,30 @@ test "old pieces that a change couldn't see spoil a split value, until a change 
   browser.visit(:set(cart, value))
   expect browser.request().read(cart) == :complete(value)
 }
+
+test "a large value that's set from outside the former path replaces the pieces there" {
+  // The longer old value has a third piece, which nothing shows.
+  (old_size, new_size, expected_size, next_size) =
+    each((7000, 7000, 7033, 7033), (9000, 5000, 5033, 5943))
+
+  var browser = Browser { path: "/login" }
+  old_c = Cookie.declare("c", Attributes { path: "/shop" })
+  for header in headers([:set(old_c, "x".repeat(old_size))], no_cookies, now) {
+    browser.receive(header)
+  }
+
+  c = moved("c")
+  value = "y".repeat(new_size)
+  answer = headers_within_budget([:set(c, value)], browser.request(), now, 8000)
+  for header in answer.headers { browser.receive(header) }
+  browser.path = "/shop"
+  expect browser.cookie_header().size == next_size and answer.expected_size == expected_size
+  expect browser.request().read(c) == :complete(value)
+
+  current = headers([:set(Cookie.declare("c"), value)], no_cookies, now)
+  expect current.map(line => "{line.cut('=').0}") == ["c", "c.1", "c.2"]
+  expect answer.headers == current + ["c", "c.1", "c.2"].map(name => deletion(name, "/shop"))
+}
+
+expect headers_within_budget([:set(moved("c"), "tea")], no_cookies, now, 8000).headers
+  == [setting("c=tea"), deletion("c", "/shop")]
