@@ -14,8 +14,13 @@ spec fn sent(cookie_header: [u8], name: [u8]) -> [[u8]] {
 
 // Whether a Cookie header has each cookie that these headers set, and none that they only delete.
 // A name that's set under its path and deleted under its former path comes back once.
-spec fn obeys(cookie_header: [u8], lines: [Text]) -> Bool {
-  every line in lines { obeys_line(cookie_header, line) or is_replaced(line, lines) }
+// Nothing is supposed of a name that the headers put at risk, so the laws have to rule those out.
+spec fn obeys(cookie_header: [u8], lines: [Text], cookie: Cookie) -> Bool {
+  every at, line in lines {
+    obeys_line(cookie_header, line)
+      or is_replaced(line, lines)
+      or rules.is_at_risk(lines, at, cookie)
+  }
 }
 
 spec fn is_replaced(line: [u8], lines: [Text]) -> Bool {
@@ -29,7 +34,7 @@ spec fn obeys_line(cookie_header: [u8], line: [u8]) -> Bool {
   sent(cookie_header, name_in(line)) == if is_deletion(line) { [] } else { [content_in(line)] }
 }
 
-// The next request gives back exactly the value that was set last.
+// The next request gives back exactly the value that was set last, whatever the former path held.
 pub proof fn a_value_comes_back(
   changes: [Change],
   at: Int,
@@ -42,14 +47,14 @@ pub proof fn a_value_comes_back(
   claim if changes[at] is :set(cookie, value)
       and not rules.has_expired(cookie, now)
       and headers(changes, incoming, now, size_limit) returns lines
-      and obeys(next, rules.lines_for(lines, cookie)) {
+      and obeys(next, rules.lines_for(lines, cookie), cookie) {
     Incoming.parse(next).read(cookie) == :complete(value)
   }
 
   if changes[at] is :set(cookie, value)
       and not rules.has_expired(cookie, now)
       and headers(changes, incoming, now, size_limit) returns lines
-      and obeys(next, rules.lines_for(lines, cookie)) {
+      and obeys(next, rules.lines_for(lines, cookie), cookie) {
     own = rules.lines_for(lines, cookie)
     begins_with_the_value(own, cookie, value, incoming, now)
     prove every layout: Layout, lifetime: Text {
@@ -92,7 +97,7 @@ proof fn layout_comes_back(
 ) {
   require layout.carries(value)
   require header.states_lifetime(lifetime, cookie.attributes.lifetime, now)
-  require rules.begins_by_writing(lines, cookie, layout, lifetime), obeys(next, lines)
+  require rules.begins_by_writing(lines, cookie, layout, lifetime), obeys(next, lines, cookie)
   claim Incoming.parse(next).read(cookie) == :complete(value)
 
   incoming = Incoming.parse(next)
@@ -161,12 +166,12 @@ pub proof fn a_cleared_cookie_is_absent(
   }
 
   claim if headers(changes, incoming, now, size_limit) returns lines
-      and obeys(next, rules.lines_for(lines, cookie)) {
+      and obeys(next, rules.lines_for(lines, cookie), cookie) {
     Incoming.parse(next).read(cookie) == :absent
   }
 
   if headers(changes, incoming, now, size_limit) returns lines
-      and obeys(next, rules.lines_for(lines, cookie)) {
+      and obeys(next, rules.lines_for(lines, cookie), cookie) {
     own = rules.lines_for(lines, cookie)
     only_deletes(own, changes[at], incoming, now)
     prove every line in own { obeys_line(next, line) }

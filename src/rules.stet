@@ -59,6 +59,14 @@ pub spec fn is_in_scope(line: Str, cookie: Cookie) -> Bool {
   is_for(line, cookie) or deletes_former(line, cookie)
 }
 
+// Whether a name that's set could come back with an old copy. The former path may hold anything.
+pub spec fn is_at_risk(lines: [Text], at: Int, cookie: Cookie) -> Bool {
+  former = cookie.former() else return false
+  line = lines.get(at) else return false
+  deletion = header.deletion_of(header.name_in(line), former.attributes)
+  not header.is_deletion(line) and not lines.has(deletion)
+}
+
 pub spec fn lines_for(lines: [Text], cookie: Cookie) -> [Text] {
   lines.filter(line => belongs_to(line, cookie))
 }

@@ -1,7 +1,7 @@
 // Examples of moving a cookie to another path, using only the package's public names.
 
 import cookieheaders {
-  Attributes, Change, ChangeError, Cookie, Incoming, Reading, headers, headers_within_budget,
+  Attributes, Change, ChangeError, Cookie, Incoming, Reading, Repeats, headers, headers_within_budget,
 }
 import ./browser { Browser }
 
@@ -239,3 +239,33 @@ test "a large value that's set from outside the former path replaces the pieces 
 
 expect headers_within_budget([:set(moved("c"), "tea")], no_cookies, now, 8000).headers
   == [setting("c=tea"), deletion("c", "/shop")]
+
+// A pair under the former path, and whether the request shows it. Number 0 is the name itself.
+data Held { number: Copies, content: Content, is_sent: Bool }
+
+table Content | text: Str {
+  letters     | "old"
+  index       | "^2^0123456789abcdef"
+  empty       | ""
+}
+
+test "a value reads back, whatever the former path held and the request showed" (
+  held: List<Held>,
+  copies: Copies,
+  repeats: Repeats,
+) {
+  (from, to): (Text, Text) = each(("/shop", "/"), ("/", "/shop"))
+  var browser = Browser {}, sent = List<Text>()
+  for it in held {
+    name: Text = if it.number == 0 { "cart" } else { "cart.{it.number}" }
+    browser.receive(setting("{name}={it.content.text}", from))
+    if it.is_sent { sent.push("{name}={it.content.text}") }
+  }
+
+  cart = Cookie.declare("cart", Attributes { path: to, former_path: from })
+  value = "b".repeat(100 * copies)
+  written = headers([:set(cart, value)], Incoming.parse(sent.join("; ")), now, 200)
+  for header in written { browser.receive(header) }
+  expect Incoming.parse(browser.cookie_header(), repeats).read(cart) == :complete(value)
+  expect Set.of(written).size == written.size
+}
