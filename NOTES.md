@@ -25,6 +25,8 @@
     cleared.
 11. After a change to a cookie, nothing is left under its former path that clearing it there would
     have removed. The exception is the value just set, if the two paths are the same.
+12. Whatever a browser held under the former path, a value that's set reads back exactly, if no third
+    scope uses its name.
 
 ## Other rules
 - `max_pieces` has no default. Without it:
@@ -32,8 +34,8 @@
     outside the cookie's path, when SameSite holds the cookie back, when another response lands first,
     and when a client cuts its Cookie header short, as curl does at 8 KB. A cleared cookie then reads
     as `:incomplete(0)`, until a change that sees those pieces.
-  - Pieces under a former path stay in the same way. Within that path they can also make a new value
-    that has pieces read as `:ambiguous`, or as `:damaged` with `:keep_first`.
+  - Pieces under a former path stay in the same way, if they're higher than those that the change
+    sets. They take room that a budget can't see.
   - Only a budget limits a value's size. 1 MB takes 248 cookies, which is more than a browser keeps
     for a site, so it may evict others.
 - The last change to a cookie wins, with its lifetime.
@@ -49,6 +51,7 @@
   paths.
 - Headers come in the order in which their cookies were first changed. For each cookie, the declared
   name comes first, then its pieces, then the deletions, and last those under its former path.
+  There the name comes first, then each piece that was set, in rising order, and then higher pieces.
 - Every change writes its headers, even if the request already had that value or lacked the cookie.
 - ASCII whitespace around a sent name or content is ignored. Quotes around a content are kept.
 - A name that's sent twice with different contents reads as `:ambiguous`, unless the caller passes

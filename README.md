@@ -106,13 +106,16 @@ fn main() {
 ```
 
 Whenever the cookie is set, cleared or given up, its headers are followed by those that would clear it
-under the former path, even if the request didn't carry it.
+under the former path, even if the request didn't carry it. Each piece that it sets is deleted there
+too, so the new value reads back whatever the old one was.
 - Reading is unchanged, so the old copy is still read until the cookie is next changed.
 - All changes to the name need the same former path, or they conflict.
 - A former path that's the same as the path adds no headers.
 - **If the old value may have had pieces, declare `max_pieces` too.** A request from outside the former
-  path doesn't show them, so they'd stay. Within that path they'd make a cleared cookie read as
-  `:incomplete(0)`, and a split value as `:ambiguous`, until a change that sees them.
+  path doesn't show them, so those higher than the new value's stay, until a change that sees them.
+  **They take room that a budget can't see:** if 9,000 letters are replaced by 5,000, the expected size
+  is 5,033 bytes, but a request within the former path has 5,943. They're never read as part of a
+  value, though they make a cleared cookie read as `:incomplete(0)` there.
 
 ## Keeping the next request within a budget
 

@@ -41,7 +41,7 @@ pub type Budgeted = budgeting.Budgeted
 // Returns the values of the Set-Cookie headers that carry out the changes. Send each as a header of
 // its own. Where several changes are to one cookie, the last wins. Pieces that a changed cookie no
 // longer needs are deleted, if `incoming` has them or an index that lists them. A changed cookie
-// that has a former path is also deleted there.
+// that has a former path is also deleted there, and so is each piece that it sets.
 //
 // None is longer than `size_limit` bytes, nor than 4096, beyond which a browser may drop a cookie.
 pub fn headers(

@@ -202,7 +202,7 @@ proof fn only_deletes(lines: [Text], change: Change, incoming: Incoming, now: Mo
   }
 
   prove every part: List<Text>, cleared: Cookie {
-    if rules.clears(part, cleared, incoming) {
+    if rules.clears(part, cleared, incoming, 0) {
       every line in part { is_deletion(line) }
     }
   } by {
@@ -211,7 +211,7 @@ proof fn only_deletes(lines: [Text], change: Change, incoming: Incoming, now: Mo
 }
 
 proof fn clears_are_deletions(lines: [Text], cookie: Cookie, incoming: Incoming) {
-  require rules.clears(lines, cookie, incoming)
+  require rules.clears(lines, cookie, incoming, 0)
   claim every line in lines { is_deletion(line) }
 
   deletion_is_read(cookie.name, cookie.attributes)

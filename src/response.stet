@@ -26,6 +26,9 @@ pub type Reason =
   | too_many_pieces(Int)  // This holds the number that the value needs.
   | over_budget(Int)      // This holds the size that the next Cookie header would reach.
 
+// A change's headers for the cookie's present path, and how many pieces they set.
+data Written { lines: List<Text>, piece_count: Size }
+
 pub ChangeError is Shown {
   fn text(self) -> Text {
     match @reason {
@@ -186,52 +189,61 @@ fn headers_for(change: Change, incoming: Incoming, now: Moment, limit: Int) -> L
   claim if succeeds { rules.all_fit(result, limit) }
 
   current = set_or_clear(change, incoming, now, limit)
-  former = change.cookie().former() else return current
-  current + clear(former, incoming, limit)
+  former = change.cookie().former() else return current.lines
+
+  // A request from outside the former path doesn't show the old pieces, which would come back
+  // beside new ones of the same names.
+  current.lines + clear(former, incoming, limit, current.piece_count)
 }
 
-// Writes a change's headers for the cookie's present path.
-fn set_or_clear(change: Change, incoming: Incoming, now: Moment, limit: Int) -> List<Text> {
+fn set_or_clear(change: Change, incoming: Incoming, now: Moment, limit: Int) -> Written {
   claim if fails error { rules.prevents(error, change, now, limit) }
-  claim if succeeds { rules.sets_or_clears(result, change, incoming, now) }
   claim if succeeds {
-    every line in result { rules.is_for(line, change.cookie()) }
+    rules.sets_or_clears(result.lines, change, incoming, now, result.piece_count)
   }
 
-  claim if succeeds { rules.names_differ(result) }
-  claim if succeeds { rules.all_fit(result, limit) }
+  claim if succeeds {
+    every line in result.lines { rules.is_for(line, change.cookie()) }
+  }
+
+  claim if succeeds { rules.names_differ(result.lines) }
+  claim if succeeds { rules.all_fit(result.lines, limit) }
 
   cookie = change.cookie()
-  :set(_, value) = change else return clear(cookie, incoming, limit)
-  match header.expiry(cookie.attributes.lifetime, now) {
-    :alive(lifetime) => set(cookie, value, lifetime, incoming, limit)
-    :passed => clear(cookie, incoming, limit)
-    :out_of_range => fail ChangeError { name: cookie.name, reason: :expiry_out_of_range }
+  if change is :set(_, value) {
+    match header.expiry(cookie.attributes.lifetime, now) {
+      :alive(lifetime) => return set(cookie, value, lifetime, incoming, limit)
+      :passed => {}
+      :out_of_range => fail ChangeError { name: cookie.name, reason: :expiry_out_of_range }
+    }
   }
+
+  Written { lines: clear(cookie, incoming, limit, 0), piece_count: 0 }
 }
 
-fn set(cookie: Cookie, value: Str, lifetime: Str, incoming: Incoming, limit: Int) -> List<Text> {
+fn set(cookie: Cookie, value: Str, lifetime: Str, incoming: Incoming, limit: Int) -> Written {
   claim if succeeds {
-    every line in result { rules.is_for(line, cookie) }
+    every line in result.lines { rules.is_for(line, cookie) }
   }
 
   // The head and each piece are set, and the remaining headers delete the pieces after those.
   claim if succeeds {
     any laid_out: Layout {
       laid_out.carries(value)
-        and rules.is_within_max_pieces(cookie, laid_out.pieces.size)
-        and rules.begins_by_writing(result, cookie, laid_out, lifetime)
+        and laid_out.pieces.size == result.piece_count
+        and rules.is_within_max_pieces(cookie, result.piece_count)
+        and rules.begins_by_writing(result.lines, cookie, laid_out, lifetime)
         and rules.deletes_the_rest(
-          result[laid_out.pieces.size + 1..],
+          result.lines[result.piece_count + 1..],
           cookie,
           incoming,
-          laid_out.pieces.size,
+          result.piece_count,
         )
     }
   }
 
-  claim if succeeds { rules.names_differ(result) }
-  claim if succeeds { rules.all_fit(result, limit) }
+  claim if succeeds { rules.names_differ(result.lines) }
+  claim if succeeds { rules.all_fit(result.lines, limit) }
 
   check_limit(cookie, lifetime, limit)
   layout = pieces.lay_out(value, limit - overhead(cookie, lifetime))
@@ -252,25 +264,23 @@ fn set(cookie: Cookie, value: Str, lifetime: Str, incoming: Incoming, limit: Int
 
   // check_limit left room to delete a piece of any number.
   prove rules.all_fit(deletions, limit)
-  all + deletions
+  Written { lines: all + deletions, piece_count: layout.pieces.size }
 }
 
-fn clear(cookie: Cookie, incoming: Incoming, limit: Int) -> List<Text> {
+// Deletes the name, its first `count` pieces, and any higher ones that the browser may hold.
+fn clear(cookie: Cookie, incoming: Incoming, limit: Int, count: Size) -> List<Text> {
   claim if succeeds {
     every line in result { rules.is_for(line, cookie) }
   }
 
-  claim if succeeds {
-    result.size > 0
-      and result[0] == header.deletion_of(cookie.name, cookie.attributes)
-      and rules.deletes_the_rest(result[1..], cookie, incoming, 0)
-  }
-
+  claim if succeeds { rules.clears(result, cookie, incoming, count) }
   claim if succeeds { rules.names_differ(result) }
   claim if succeeds { rules.all_fit(result, limit) }
 
   check_limit(cookie, "", limit)
-  [header.deletion(cookie.name, cookie.attributes)] + delete_pieces(cookie, incoming, 0)
+  [header.deletion(cookie.name, cookie.attributes)]
+    + List.filled_by(count, at => delete_piece(cookie, at + 1))
+    + delete_pieces(cookie, incoming, count)
 }
 
 // Deletes the pieces that come after the first `kept`.
@@ -282,8 +292,11 @@ fn delete_pieces(cookie: Cookie, incoming: Incoming, kept: Size) -> List<Text> {
     any number: Int { number > kept and rules.names_piece(line, cookie, number) }
   }
 
-  stale = stale_numbers(cookie, incoming, kept)
-  stale.map(number => header.deletion(pieces.piece_name(cookie.name, number), cookie.attributes))
+  stale_numbers(cookie, incoming, kept).map(number => delete_piece(cookie, number))
+}
+
+fn delete_piece(cookie: Cookie, number: Int) -> Text {
+  header.deletion(pieces.piece_name(cookie.name, number), cookie.attributes)
 }
 
 // The browser may hold any piece up to max_pieces or the count in its index, whether it sent it or

@@ -89,23 +89,33 @@ pub proof fn has_one_owner(line: Str, a: Cookie, b: Cookie) {
   }
 }
 
-// Whether the headers do what the change asks, then clear the cookie under any former path, and do
-// nothing else.
+// Whether the headers do what the change asks, then clear the cookie under any former path, along
+// with each piece that they set, and do nothing else.
 pub spec fn carries_out(lines: [Text], change: Change, incoming: Incoming, now: Moment) -> Bool {
   opaque
-  former = change.cookie().former() else return sets_or_clears(lines, change, incoming, now)
-  any current: List<Text>, deletions: List<Text> {
+  former = change.cookie().former()
+    else return any count: Size { sets_or_clears(lines, change, incoming, now, count) }
+
+  any current: List<Text>, deletions: List<Text>, count: Size {
     lines == current + deletions
-      and sets_or_clears(current, change, incoming, now)
-      and clears(deletions, former, incoming)
+      and sets_or_clears(current, change, incoming, now, count)
+      and clears(deletions, former, incoming, count)
   }
 }
 
-pub spec fn sets_or_clears(lines: [Text], change: Change, incoming: Incoming, now: Moment) -> Bool {
+// Whether they do it under the cookie's path, setting `count` pieces.
+pub spec fn sets_or_clears(
+  lines: [Text],
+  change: Change,
+  incoming: Incoming,
+  now: Moment,
+  count: Size,
+) -> Bool {
   opaque
   match change {
-    :set(cookie, value) if not has_expired(cookie, now) => sets(lines, cookie, value, incoming, now)
-    :set(cookie, _) | :clear(cookie) => clears(lines, cookie, incoming)
+    :set(cookie, value) if not has_expired(cookie, now) =>
+      sets(lines, cookie, value, incoming, now, count)
+    :set(cookie, _) | :clear(cookie) => count == 0 and clears(lines, cookie, incoming, 0)
   }
 }
 
@@ -120,13 +130,15 @@ pub spec fn sets(
   value: Str,
   incoming: Incoming,
   now: Moment,
+  count: Size,
 ) -> Bool {
   any layout: Layout, lifetime: Text {
     layout.carries(value)
-      and is_within_max_pieces(cookie, layout.pieces.size)
+      and layout.pieces.size == count
+      and is_within_max_pieces(cookie, count)
       and header.states_lifetime(lifetime, cookie.attributes.lifetime, now)
       and begins_by_writing(lines, cookie, layout, lifetime)
-      and deletes_the_rest(lines[layout.pieces.size + 1..], cookie, incoming, layout.pieces.size)
+      and deletes_the_rest(lines[count + 1..], cookie, incoming, count)
   }
 }
 
@@ -153,10 +165,12 @@ pub spec fn writes_piece(
   line == header.setting_of(cookie.name + pieces.suffix(number), piece, lifetime, cookie.attributes)
 }
 
-pub spec fn clears(lines: [Text], cookie: Cookie, incoming: Incoming) -> Bool {
-  lines.size > 0
+// The name is deleted, then its first `count` pieces in order, and then later pieces.
+pub spec fn clears(lines: [Text], cookie: Cookie, incoming: Incoming, count: Size) -> Bool {
+  lines.size > count
     and lines[0] == header.deletion_of(cookie.name, cookie.attributes)
-    and deletes_the_rest(lines[1..], cookie, incoming, 0)
+    and (every number in 1..=count { deletes_piece(lines[number], cookie, number) })
+    and deletes_the_rest(lines[count + 1..], cookie, incoming, count)
 }
 
 // Whether the request or the declaration gives reason to think that the browser has this piece.

@@ -1,7 +1,8 @@
 // Examples of moving a cookie to another path, using only the package's public names.
 
 import cookieheaders {
-  Attributes, Change, ChangeError, Cookie, Incoming, Reading, Repeats, headers, headers_within_budget,
+  Attributes, Change, ChangeError, Cookie, Incoming, Reading, Repeats, headers,
+  headers_within_budget,
 }
 import ./browser { Browser }
 
@@ -52,14 +53,15 @@ test "a set whose deadline has come removes both copies" {
     == [deletion("sid", "/"), deletion("sid", "/shop")]
 }
 
-test "the same pieces go from the former path, whatever the new value needs" {
+test "the known pieces go from the former path, and so do those that the new value needs" {
   incoming = Incoming.parse("cart=^2^0123456789abcdef; cart.1=aa")
   former = ["cart", "cart.1", "cart.2"].map(name => deletion(name, "/shop"))
 
   large = "x".repeat(9000)
   current = headers([:set(Cookie.declare("cart"), large)], no_cookies, now)
   expect current.map(line => "{line.cut('=').0}") == ["cart", "cart.1", "cart.2", "cart.3"]
-  expect headers([:set(moved("cart"), large)], incoming, now) == current + former
+  expect headers([:set(moved("cart"), large)], incoming, now)
+    == current + former + [deletion("cart.3", "/shop")]
 
   expect headers([:set(moved("cart"), "tea")], incoming, now)
     == [setting("cart=tea"), deletion("cart.1", "/"), deletion("cart.2", "/")] + former
@@ -84,7 +86,7 @@ test "the added headers have the other attributes, and come before the next cook
   ]
 }
 
-test "the added headers are just those of clearing the old declaration, in order" (
+test "the added headers delete what's set, and then the rest of what the old clear would" (
   listed: u8?,
   sent: List<u8>,
   size: u8?,
@@ -100,8 +102,13 @@ test "the added headers are just those of clearing the old declaration, in order
   })
 
   old_cart = Cookie.declare("cart", Attributes { path: "/shop" })
-  expect headers(changes[..1], incoming, now, 200)
-    == headers(changes[1..], incoming, now, 200) + headers([:clear(old_cart)], incoming, now, 200)
+  current = headers(changes[1..], incoming, now, 200)
+  var added = [deletion("cart", "/shop")]
+    + current
+      .filter(line => line.starts_with("cart.") and not line.contains(expired))
+      .map(line => deletion(line.cut('=').0, "/shop"))
+  for line in headers([:clear(old_cart)], incoming, now, 200) { added.push_unique(line) }
+  expect headers(changes[..1], incoming, now, 200) == current + added
 }
 
 test "two changes conflict unless they have the same former path" {
@@ -188,6 +195,10 @@ test "a returning visitor ends up with just what a new one would have" (
     browser.visit(change)
     expect browser.jar.all((identity, _) => identity.scope.path == to or cleared.jar.has(identity))
 
+    if not value.is_empty() {
+      expect Browser { ..browser, path: "/shop" }.request().read(cart) == :complete(value)
+    }
+
     // Otherwise a change from outside /shop may have left pieces there.
     if has_max_pieces or not step.is_at_home {
       var fresh = Browser {}
@@ -198,19 +209,22 @@ test "a returning visitor ends up with just what a new one would have" (
   }
 }
 
-test "old pieces that a change couldn't see spoil a split value, until a change that sees them" {
+test "higher old pieces that a change couldn't see stay unread, until a change that sees them" {
   cart = moved("cart")
-  value = "b".repeat(500)
+  value = "b".repeat(200)
   var browser = Browser { path: "/" }
   browser.visit(:set(Cookie.declare("cart", Attributes { path: "/shop" }), "a".repeat(500)))
   browser.visit(:set(cart, value))
 
   browser.path = "/shop"
-  expect browser.request().read(cart) == :ambiguous
-  expect Incoming.parse(browser.cookie_header(), :keep_first).read(cart) == :damaged
+  expect browser.jar.keys().filter(it => it.scope.path == "/shop").map(it => it.name)
+    == ["cart.3", "cart.4"]
+  expect browser.request().read(cart) == :complete(value)
+  expect Incoming.parse(browser.cookie_header(), :keep_first).read(cart) == :complete(value)
 
   browser.visit(:set(cart, value))
   expect browser.request().read(cart) == :complete(value)
+  expect browser.jar.all((identity, _) => identity.scope.path == "/")
 }
 
 test "a large value that's set from outside the former path replaces the pieces there" {
