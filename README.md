@@ -3,7 +3,9 @@
 A Stet package that writes the `Set-Cookie` headers that bring a browser's cookies to a desired state.
 It combines the changes that an application's parts ask for, splits large values into numbered pieces,
 deletes pieces that are no longer needed, and reassembles values from a later request. It does no
-input or output, so it suits any server.
+input or output, and needs no permissions. Your Stet server has to give it the Cookie header, and send
+the headers that it returns. **The standard HTTP server only allows that with opt-outs,** as shown
+[below](#in-the-standard-http-server).
 
 Add it with `stet add PATH-TO-THIS-FOLDER local/cookieheaders`.
 
@@ -161,6 +163,75 @@ response set it.
 The changes are first refused as `headers` would refuse them. Then the list is, if clearing all of it
 after them would be, even when there's room to spare.
 
+## In the standard HTTP server
+
+`server/http` keeps the Cookie header from a route, and refuses a Set-Cookie header that's added by
+hand. This server opts out of both. Run `stet new shop server empty`, add this package in that folder,
+replace src/main.stet with the following, and `stet run` it.
+
+```stet
+import error
+import settings
+import local/cookieheaders { Change, Cookie, Incoming, headers_within_budget }
+import server/auth
+import server/http { Request, Response, SignedIn }
+import server/verbs { Verbs }
+
+const cart = Cookie.declare("cart")
+
+fn cookies_of(request: Request) -> Incoming {
+  Incoming.parse(http.any_wire(request).headers.get("cookie") else "")
+}
+
+fn show_cart(_: SignedIn<()>, request: Request) -> Response {
+  match cookies_of(request).read(cart) {
+    :complete(contents) => http.text(200, contents)
+    else => http.text(404, "there's no cart that can be read")
+  }
+}
+
+fn set_cart(_: SignedIn<()>, request: Request, body: http.Body) -> Response {
+  contents = body.bytes.utf8() else fail error.bad_request("the cart must be text")
+  changes = [Change.set(cart, contents)]
+  answer = headers_within_budget(changes, cookies_of(request), Clock.now(), 8000) catch _ {
+    fail error.bad_request("there's no room for this cart")
+  }
+
+  http.any_relay_trusted(204, answer.headers.map(line => ("set-cookie", line[..])), [])
+}
+
+// Only a signed-in route is given the Cookie header, so every visitor is signed in as a guest.
+fn admit_guest(_: http.SignInRequest) -> auth.SignIn<()> { auth.any_guest((), :unknown) }
+
+fn add_routes(edit router: http.Router<()>) {
+  router.with(http.Options { caller_kinds: ["guest"] }, guests => guests.any_path(routes => {
+    routes.read("GET /cart", show_cart)
+    routes.write("POST /cart", set_cart)
+  }))
+}
+
+fn main() {
+  port = settings.port("PORT") else 8080
+  http.serve("127.0.0.1", port, http.Config {}, admit_guest, http.json_errors, add_routes)
+}
+```
+
+`curl -b jar -c jar -d tea localhost:8080/cart` sets the cart, and `curl -b jar localhost:8080/cart`
+reads it. Beyond your own machine, serve it over HTTPS, since the cookie is Secure.
+
+**Each of its four opt-outs gives up a protection:**
+
+| Opt-out | What you give up |
+|-|-|
+| `http.any_wire` | Credentials are no longer kept from your code. It has every cookie and the Authorization header as plain text, and nothing stops it from logging them or sending them on |
+| `http.any_relay_trusted` | The server no longer chooses a cookie's attributes, or vets that response's headers. They could set any cookie, redirect anywhere or let other sites read it, so pass only this package's headers and your own constants |
+| `auth.any_guest` | Nobody is authenticated. Anyone can call these routes, though they take a `SignedIn`, and with no limit on an address's rate of writes. A visitor can forge any value |
+| `Router.any_path`, which guests need | These routes may be given ambiguous paths, such as those with `//` or `%2F`, and a stricter route doesn't protect a path from them. Check the path yourself in any that you add with a wildcard |
+
+A form on another site still can't post to it. The sample reads just the first Cookie header, so a proxy
+in front has to join those of an HTTP/2 request. If you don't need split values, former paths or
+budgets, the server's own `http.Cookie` needs no opt-out.
+
 ## What's proved
 
 The proofs are about the text of the headers. What a browser does with them is only tested.
@@ -240,3 +311,4 @@ The proofs are about the text of the headers. What a browser does with them is o
   would be, with the same reason.
 - That a value is split only when it must be, how many pieces it needs, the smallest limit that's
   accepted, the order of deleted pieces, and that of different cookies' headers.
+- That the server above runs as shown. test/readme_server.py builds it from this page.
