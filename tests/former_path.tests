@@ -283,3 +283,42 @@ test "a value reads back, whatever the former path held and the request showed" 
   expect Incoming.parse(browser.cookie_header(), repeats).read(cart) == :complete(value)
   expect Set.of(written).size == written.size
 }
+
+test "the deletion comes first just if the paths differ only in case or in slashes at the end" {
+  (path, former_path, is_first): (Text, Text, Bool) = each(
+    ("/shop", "/shop/", true),
+    ("/shop/", "/shop", true),
+    ("/shop", "/Shop", true),
+    ("/shop", "/SHOP//", true),
+    ("/", "//", true),
+    ("/shop", "/shops", false),
+    ("/shop", "//shop", false),
+    ("/shop/a", "/shop//a", false),
+  )
+
+  sid = Cookie.declare("sid", Attributes { path, former_path })
+  (change, current) = each(
+    (Change.set(sid, "bob"), setting("sid=bob", path)),
+    (Change.clear(sid), deletion("sid", path)),
+  )
+
+  former = deletion("sid", former_path)
+  expected: List<Text> = if is_first { [former, current] } else { [current, former] }
+  expect headers([change], no_cookies, now) == expected
+}
+
+test "deletions that come first come straight before their own cookie's other headers" {
+  value = "x".repeat(5000)
+  current =
+    headers([:set(Cookie.declare("c", Attributes { path: "/shop" }), value)], no_cookies, now)
+  expect current.map(line => "{line.cut('=').0}") == ["c", "c.1", "c.2"]
+
+  c = Cookie.declare("c", Attributes { path: "/shop", former_path: "/shop/" })
+  expect headers([:set(Cookie.declare("tip"), "1"), :set(c, value)], no_cookies, now)
+    == [setting("tip=1")] + ["c", "c.1", "c.2"].map(name => deletion(name, "/shop/")) + current
+}
+
+test "a former path that's exactly the path leaves only the header that sets" {
+  sid = Cookie.declare("sid", Attributes { path: "/shop", former_path: "/shop" })
+  expect headers([:set(sid, "bob")], no_cookies, now) == [setting("sid=bob", "/shop")]
+}
