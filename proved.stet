@@ -56,6 +56,7 @@ pub proof fn a_value_comes_back(
       and headers(changes, incoming, now, size_limit) returns lines
       and obeys(next, rules.lines_for(lines, cookie), cookie) {
     own = rules.lines_for(lines, cookie)
+    nothing_is_at_risk(own, changes[at], incoming, now)
     begins_with_the_value(own, cookie, value, incoming, now)
     prove every layout: Layout, lifetime: Text {
       if layout.carries(value)
@@ -67,6 +68,12 @@ pub proof fn a_value_comes_back(
       layout_comes_back(own, cookie, value, layout, lifetime, now, next)
     }
   }
+}
+
+// Neither an old copy nor a later header spoils what a change sets.
+proof fn nothing_is_at_risk(lines: [Text], change: Change, incoming: Incoming, now: Moment) {
+  require rules.carries_out(lines, change, incoming, now)
+  claim every at in 0..lines.size { not rules.is_at_risk(lines, at, change.cookie()) }
 }
 
 // Any deletions under a former path come after the value's headers.
@@ -98,6 +105,7 @@ proof fn layout_comes_back(
   require layout.carries(value)
   require header.states_lifetime(lifetime, cookie.attributes.lifetime, now)
   require rules.begins_by_writing(lines, cookie, layout, lifetime), obeys(next, lines, cookie)
+  require every at in 0..lines.size { not rules.is_at_risk(lines, at, cookie) }
   claim Incoming.parse(next).read(cookie) == :complete(value)
 
   incoming = Incoming.parse(next)

@@ -59,12 +59,23 @@ pub spec fn is_in_scope(line: Str, cookie: Cookie) -> Bool {
   is_for(line, cookie) or deletes_former(line, cookie)
 }
 
-// Whether a name that's set could come back with an old copy. The former path may hold anything.
+// Whether a name that's set could come back with an old copy, since the former path may hold
+// anything, or be deleted again by a client that takes the two paths as one.
 pub spec fn is_at_risk(lines: [Text], at: Int, cookie: Cookie) -> Bool {
   former = cookie.former() else return false
   line = lines.get(at) else return false
   deletion = header.deletion_of(header.name_in(line), former.attributes)
-  not header.is_deletion(line) and not lines.has(deletion)
+  is_undone = may_be_confused(cookie.attributes.path, former.attributes.path)
+    and any later in at + 1..lines.size { lines[later] == deletion }
+
+  not header.is_deletion(line) and (is_undone or not lines.has(deletion))
+}
+
+// Whether these are one path to a client that ignores their case and a last slash.
+pub spec fn may_be_confused(a: [u8], b: [u8]) -> Bool {
+  a.lower_ascii() == b.lower_ascii()
+    or a.lower_ascii() == b.lower_ascii() + "/"
+    or a.lower_ascii() + "/" == b.lower_ascii()
 }
 
 pub spec fn lines_for(lines: [Text], cookie: Cookie) -> [Text] {

@@ -12,6 +12,8 @@ pub data Browser {
   host: Text = "shop.example",
   path: Text = "/shop/cart",
   jar: Map<Identity, Stored> = Map(),
+  // Whether it ignores a path's case and last slash, as curl does when it replaces a cookie.
+  confuses_paths: Bool = false,
 }
 
 pub fn Browser.receive(edit self, header: Str) {
@@ -40,8 +42,12 @@ fn Browser.scope_of(self, attributes: Map<Text, Text>) -> Scope {
   Scope {
     domain: (attributes.get("domain") else @host).trim_prefix(".").lower_ascii(),
     is_host_only: not attributes.has("domain"),
-    path: attributes.get("path") else if folder.is_empty() { "/" } else { folder },
+    path: @as_seen(attributes.get("path") else if folder.is_empty() { "/" } else { folder }),
   }
+}
+
+fn Browser.as_seen(self, path: Str) -> Text {
+  if @confuses_paths { path.lower_ascii().trim_suffix("/") } else { path }
 }
 
 fn Scope.has_host(self, host: Str) -> Bool {
@@ -70,7 +76,7 @@ pub fn Browser.wait(edit self, duration: Duration) {
 // The cookies whose scope has the current page: longer paths first, and then older cookies.
 pub fn Browser.cookie_header(self) -> Text {
   @jar.entry_list()
-    .filter(entry => entry.key.scope.has_host(@host) and entry.key.scope.has_path(@path))
+    .filter(entry => entry.key.scope.has_host(@host) and entry.key.scope.has_path(@as_seen(@path)))
     .sorted_by(entry => -entry.key.scope.path.size)
     .map(entry => "{entry.key.name}={entry.value.value}")
     .join("; ")

@@ -322,3 +322,36 @@ test "a former path that's exactly the path leaves only the header that sets" {
   sid = Cookie.declare("sid", Attributes { path: "/shop", former_path: "/shop" })
   expect headers([:set(sid, "bob")], no_cookies, now) == [setting("sid=bob", "/shop")]
 }
+
+table Spelling | path: Str {
+  root         | "/"
+  two_slashes  | "//"
+  shop         | "/shop"
+  folder       | "/shop/"
+  capital      | "/Shop"
+  all_capitals | "/SHOP/"
+  doubled      | "/shop//"
+  plural       | "/shops"
+}
+
+test "a value survives its own response, even in a client that confuses paths" (
+  old_copies: Copies,
+  copies: Copies,
+  has_max_pieces: Bool,
+  confuses_paths: Bool,
+) {
+  (path, former_path) = (each(Spelling.all).path, each(Spelling.all).path)
+  var browser = Browser { path, confuses_paths }
+  old_cart = Cookie.declare("cart", Attributes { path: former_path })
+  if old_copies > 0 { browser.visit(:set(old_cart, "a".repeat(100 * old_copies))) }
+
+  cart = Cookie.declare("cart", Attributes {
+    path,
+    former_path,
+    max_pieces: if has_max_pieces { 8 } else { none },
+  })
+
+  value = "b".repeat(100 * copies)
+  browser.visit(:set(cart, value))
+  expect browser.request().read(cart) == :complete(value)
+}
