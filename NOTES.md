@@ -1,9 +1,8 @@
 # Notes
 
 ## Open questions
-- Should a former path that's the same as the path be refused? Deleting there would remove the value
-  that was just set, against rules 3 and 4. For now it's accepted and adds no headers, since the
-  cookie's own headers already delete all else there. It still conflicts with having no former path.
+- Do "slashes at their ends" include a path's first slashes? For now only those at the end count, so
+  /shop and //shop are an ordinary move. curl keeps those two apart.
 
 ## Rules that must always hold
 1. No header is larger than the size limit.
@@ -27,6 +26,8 @@
     have removed. The exception is the value just set, if the two paths are the same.
 12. Whatever a browser held under the former path, a value that's set reads back exactly, if no third
     scope uses its name.
+13. A value that's set survives its own response, also in a client that ignores a path's case and last
+    slash.
 
 ## Other rules
 - `max_pieces` has no default. Without it:
@@ -50,8 +51,9 @@
   leave room for the deletions under a former path too, and a refusal gives the size that suits both
   paths.
 - Headers come in the order in which their cookies were first changed. For each cookie, the declared
-  name comes first, then its pieces, then the deletions, and last those under its former path.
-  There the name comes first, then each piece that was set, in rising order, and then higher pieces.
+  name comes first, then its pieces, then the deletions, and last those under its former path,
+  unless the paths look alike. There the name comes first, then each piece that was set, in rising order,
+  and then higher pieces.
 - Every change writes its headers, even if the request already had that value or lacked the cookie.
 - ASCII whitespace around a sent name or content is ignored. Quotes around a content are kept.
 - A name that's sent twice with different contents reads as `:ambiguous`, unless the caller passes
@@ -64,8 +66,8 @@
   written.
 - Changes to one name under two scopes are refused, so to move a cookie to another domain, clear the
   old declaration in one call of `headers` and set the new in another.
-- In an expected size, no sent pair is removed twice. A name's second header, which is for the former
-  path, removes its second shortest pair, or nothing if only one was sent.
+- In an expected size, no sent pair is removed twice. If a former path gives a name a second header,
+  that removes its second shortest pair, or nothing if only one was sent.
 - In a request's size, whitespace beside a pair's `=` counts. A part with no `=` has no name, so no
   header removes it.
 - When a refusal for the budget compares what changes add, each pair that's added or removed counts

@@ -112,7 +112,10 @@ under the former path, even if the request didn't carry it. Each piece that it s
 too, so the new value reads back whatever the old one was.
 - Reading is unchanged, so the old copy is still read until the cookie is next changed.
 - All changes to the name need the same former path, or they conflict.
-- A former path that's the same as the path adds no headers.
+- If the two paths look alike, the former path's deletions come straight before the cookie's other
+  headers instead. That's when they differ only in letter case, in slashes at the end, or in both, as
+  /shop and `/Shop/` do. curl takes those as one path, so a later deletion would remove the new value.
+- A former path that's exactly the path is accepted, and adds no headers.
 - **If the old value may have had pieces, declare `max_pieces` too.** A request from outside the former
   path doesn't show them, so those higher than the new value's stay, until a change that sees them.
   **They take room that a budget can't see:** if 9,000 letters are replaced by 5,000, the expected size

@@ -4,7 +4,7 @@ import ./tests/browser { Browser }
 test "the model browser obeys headers as the laws suppose" {
   cart = Cookie.declare("cart", Attributes {
     lifetime: each(:session, :lasting(1h)),
-    former_path: each(none, "/", "/shop"),
+    former_path: each(none, "/", "//", "/shop"),
   })
 
   var browser = Browser {}

@@ -91,6 +91,11 @@ internal fn Cookie.former(self) -> Cookie? {
   Cookie { name: @name, attributes: Attributes { ..@attributes, path, former_path: none } }
 }
 
+// Whether two paths differ only in letter case or in slashes at the end, if at all.
+pub fn look_alike(a: Str, b: Str) -> Bool {
+  a.lower_ascii().trim_end_chars("/") == b.lower_ascii().trim_end_chars("/")
+}
+
 // Finds a part of a declaration that's wrong by itself.
 fn malformation(name: Str, attributes: Attributes) -> DeclarationError? {
   if not is_token(name) { return :invalid_name }

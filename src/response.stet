@@ -1,6 +1,6 @@
 // Combines the changes of one response, and turns them into headers.
 
-import ./declaration { Attributes, Cookie }
+import ./declaration { Attributes, Cookie, look_alike }
 import ./header
 import ./pieces { Layout }
 import ./request { Incoming }
@@ -193,7 +193,15 @@ fn headers_for(change: Change, incoming: Incoming, now: Moment, limit: Int) -> L
 
   // A request from outside the former path doesn't show the old pieces, which would come back
   // beside new ones of the same names.
-  current.lines + clear(former, incoming, limit, current.piece_count)
+  deletions = clear(former, incoming, limit, current.piece_count)
+
+  // curl takes paths that look alike as one, so a later deletion would remove the new value. For
+  // other paths, its jar file needs the deletions to come last.
+  if look_alike(change.cookie().attributes.path, former.attributes.path) {
+    deletions + current.lines
+  } else {
+    current.lines + deletions
+  }
 }
 
 fn set_or_clear(change: Change, incoming: Incoming, now: Moment, limit: Int) -> Written {

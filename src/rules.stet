@@ -1,6 +1,6 @@
 // What a response's headers have to say. Only claims use these terms.
 
-import ./declaration { Cookie }
+import ./declaration { Cookie, look_alike }
 import ./encoding
 import ./header
 import ./pieces { Layout }
@@ -17,7 +17,7 @@ pub spec fn names_differ(lines: [Text]) -> Bool {
   }
 }
 
-// Whether a name gets a second header only to delete it under a changed cookie's former path.
+// Whether a name gets two headers only when one deletes it under a changed cookie's former path.
 pub spec fn only_moves_repeat(lines: [Text], changes: [Change]) -> Bool {
   every at in 0..lines.size {
     every earlier in 0..at {
@@ -28,7 +28,16 @@ pub spec fn only_moves_repeat(lines: [Text], changes: [Change]) -> Bool {
 }
 
 spec fn is_move(first: Str, second: Str, cookie: Cookie) -> Bool {
-  is_for(first, cookie) and deletes_former(second, cookie)
+  if deletes_first(cookie) {
+    deletes_former(first, cookie) and is_for(second, cookie)
+  } else {
+    is_for(first, cookie) and deletes_former(second, cookie)
+  }
+}
+
+// Whether the deletions under the former path come before the cookie's other headers.
+spec fn deletes_first(cookie: Cookie) -> Bool {
+  cookie.former() is some(former) and look_alike(cookie.attributes.path, former.attributes.path)
 }
 
 pub spec fn is_last(changes: [Change], at: Int) -> Bool {
@@ -100,7 +109,7 @@ pub proof fn has_one_owner(line: Str, a: Cookie, b: Cookie) {
   }
 }
 
-// Whether the headers do what the change asks, then clear the cookie under any former path, along
+// Whether the headers do what the change asks, clear the cookie under any former path, along
 // with each piece that they set, and do nothing else.
 pub spec fn carries_out(lines: [Text], change: Change, incoming: Incoming, now: Moment) -> Bool {
   opaque
@@ -108,7 +117,8 @@ pub spec fn carries_out(lines: [Text], change: Change, incoming: Incoming, now: 
     else return any count: Size { sets_or_clears(lines, change, incoming, now, count) }
 
   any current: List<Text>, deletions: List<Text>, count: Size {
-    lines == current + deletions
+    lines
+        == (if deletes_first(change.cookie()) { deletions + current } else { current + deletions })
       and sets_or_clears(current, change, incoming, now, count)
       and clears(deletions, former, incoming, count)
   }
