@@ -288,3 +288,33 @@ test "a cookie that lasts too long to be set can still be cleared" {
 
   expect headers([:set(a, "x"), :clear(a)], no_cookies, now) == ["a=; {expired}; {defaults}"]
 }
+
+test "Max-Age stops at 2147483647, and Expires has the date that was asked for" {
+  (lifetime, written): (Lifetime, Text) = each(
+    (
+      Lifetime.until(Moment.from_seconds(253_402_300_799)),
+      "Max-Age=2147483647; Expires=Fri, 31 Dec 9999 23:59:59 GMT",
+    ),
+    (
+      Lifetime.lasting(1s * 2_147_483_648),
+      "Max-Age=2147483647; Expires=Wed, 02 Feb 2095 11:14:08 GMT",
+    ),
+    (
+      Lifetime.lasting(1s * 2_147_483_647),
+      "Max-Age=2147483647; Expires=Wed, 02 Feb 2095 11:14:07 GMT",
+    ),
+    (
+      Lifetime.lasting(1s * 2_147_483_646),
+      "Max-Age=2147483646; Expires=Wed, 02 Feb 2095 11:14:06 GMT",
+    ),
+  )
+
+  c = Cookie.declare("c", Attributes { lifetime })
+  expect headers([:set(c, "v")], no_cookies, now) == ["c=v; {written}; {defaults}"]
+
+  // The limit counts the header as it's written, and pieces have the same lifetime.
+  value = "v".repeat(4096 - "c=; {written}; {defaults}".size)
+  expect headers([:set(c, value)], no_cookies, now) == ["c={value}; {written}; {defaults}"]
+  split = headers([:set(c, value + "v")], no_cookies, now)
+  expect split.size == 3 and split.all(line => line.ends_with("; {written}; {defaults}"))
+}
