@@ -31,7 +31,10 @@ pub fn Browser.receive(edit self, header: Str) {
   if not scope.has_host(@host) { return }
 
   identity = Identity { name, scope, is_partitioned: attributes.has("partitioned") }
-  expires = attributes.get("max-age")?.to_int().map(seconds => @now + 1s * seconds)
+
+  // Clients have only so many bits for a Max-Age. This one takes any that overflows 32 as expired.
+  max_age = attributes.get("max-age")?.to_int().map(seconds => i32.of(seconds) else 0)
+  expires = max_age.map(seconds => @now + 1s * Int(seconds))
   @jar[identity] = Stored { value: value else panic("a header has no ="), expires }
   @wait(0s)
 }

@@ -1,6 +1,6 @@
 // Plays whole visits through the model browser, using only the package's public names.
 
-import cookieheaders { Attributes, Change, Cookie, Incoming, Reading, headers }
+import cookieheaders { Attributes, Change, Cookie, Incoming, Lifetime, Reading, headers }
 import ./browser { Browser }
 
 table Kind | lifetime: Duration? {
@@ -211,4 +211,24 @@ test "a change anywhere in a large value is noticed" {
   swapped = replace(edit browser.jar[neighbor].value, piece)
   browser.jar[identity].value = swapped
   expect browser.request().read(cart) == :damaged
+}
+
+// The longest ends with the year 9999.
+type Seconds = Int where 1 <= it <= 251_602_300_799
+
+test "a cookie stays for its whole lifetime, or at least 68 years, and no longer" (
+  seconds: Seconds,
+  value: Value,
+) {
+  var browser = Browser {}
+  span = 1s * seconds
+  lifetime = each(Lifetime.lasting(span), :until(browser.now + span))
+  cookie = Cookie.declare("c", Attributes { lifetime })
+  browser.visit([:set(cookie, value.expand())])
+
+  stay = min(span - 1s, 24h * 366 * 17 + 24h * 365 * 51)
+  browser.wait(stay)
+  expect browser.request().read(cookie) == :complete(value.expand())
+  browser.wait(span - stay)
+  expect browser.jar.is_empty()
 }
