@@ -45,7 +45,7 @@
 - Setting a cookie whose `:until` deadline is in the current second or earlier clears it. Setting an
   empty value doesn't.
 - Lifetimes are written in whole seconds, as both Max-Age and Expires. One of over 400 days is
-  written as given, though browsers shorten it.
+  written as given, up to the most for a Max-Age, though browsers shorten it.
 - A size limit above 4096 acts as 4096, since browsers may drop larger cookies.
 - Whether a limit is too small depends on neither the value nor the request's cookies. It has to
   leave room for the deletions under a former path too, and a refusal gives the size that suits both

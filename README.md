@@ -76,6 +76,9 @@ cookie's `name` and a `reason`:
 | `:expiry_out_of_range` | The cookie would expire outside the years 1970 to 9999 |
 | `:over_budget(size)` | Only with a budget: the next Cookie header would reach this size. See below |
 
+A Max-Age over 2147483647 seconds, about 68 years, is written as that, since some clients would lose the
+cookie at once. Expires still has the date that was asked for.
+
 ## Large values
 
 Values are percent-encoded. One that doesn't fit goes in `cart.1`, `cart.2` and so on, and `cart` holds

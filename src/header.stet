@@ -6,8 +6,12 @@ import ./declaration { Attributes, Lifetime }
 // The lifetime attributes that delete a cookie.
 const expired = "; Max-Age=0; Expires=Thu, 01 Jan 1970 00:00:00 GMT"
 
-// Those of a live cookie are longest when its Max-Age has 12 digits.
-pub const max_lifetime_size = 61
+// About 68 years, which is the most that fits in 32 bits. A client whose arithmetic overflows on a
+// longer Max-Age loses the cookie at once.
+const longest_max_age = 2_147_483_647
+
+// A live cookie's lifetime attributes are longest when its Max-Age has 10 digits.
+pub const max_lifetime_size = 59
 
 // What a lifetime comes to at some moment.
 pub type Expiry =
@@ -32,7 +36,8 @@ pub fn expiry(lifetime: Lifetime, now: Moment) -> Expiry {
   if not 0 <= end <= time.max_millis / 1000 { return :out_of_range }
 
   // Max-Age works even if the browser's clock is wrong, and Expires is for clients that lack it.
-  :alive("; Max-Age={seconds}; Expires={time.format_http(Moment.from_seconds(end))}")
+  max_age = min(seconds, longest_max_age)
+  :alive("; Max-Age={max_age}; Expires={time.format_http(Moment.from_seconds(end))}")
 }
 
 pub fn setting(name: Str, content: Str, lifetime: Str, attributes: Attributes) -> Text {
@@ -103,7 +108,7 @@ pub spec fn states_lifetime(text: [u8], lifetime: Lifetime, now: Moment) -> Bool
   if left <= 0 or ends_out_of_range(lifetime, now) { return false }
 
   date = time.format_http(Moment.from_seconds(now.seconds() + left))
-  text == "; Max-Age=" + decimal(left) + "; Expires=" + date
+  text == "; Max-Age=" + decimal(min(left, 2_147_483_647)) + "; Expires=" + date
 }
 
 // The cookie that a browser takes a header to be for.
