@@ -74,3 +74,23 @@ test "the two shortest pairs are those that sorting would find" (
   expect Incoming.parse(pairs.join("; a; b=; "), repeats).least_footprints("a")
     == Shortest { first: sorted.get(0) else 0, second: sorted.get(1) else 0 }
 }
+
+test "a look-alike doesn't pass as a name with a protected prefix" {
+  id = Cookie.declare("__Host-id")
+  for header in [
+    "\u{c}__Host-id=evil",
+    "\n__Host-id=evil",
+    "__Host-id\r=evil",
+    "\u{c}__Host-id.1=evil",
+  ] {
+    expect Incoming.parse(header).read(id) == :absent
+  }
+
+  for header in ["__Host-id=good; \u{c}__Host-id=evil", "a=1; \t__Host-id\t =good"] {
+    expect Incoming.parse(header).read(id) == :complete("good")
+  }
+}
+
+test "a content still loses any whitespace around it" {
+  expect read_a("a=\u{c}\n x\r\t") == :complete("x")
+}

@@ -274,3 +274,8 @@ test "a listed cookie's former path has to fit the limit, even with room to spar
     reason: :limit_too_small(116),
   }
 }
+
+test "no header removes a look-alike, which counts without the whitespace at its ends" {
+  expect respond("\u{c}__Host-id=evil", [clear("__Host-id")], 8000)
+    == Budgeted { headers: [deletion("__Host-id")], given_up: [], expected_size: 14 }
+}
