@@ -233,12 +233,11 @@ pub spec fn contents_in(pairs: [[u8]], name: [u8]) -> [[u8]] {
   last = pairs.last() else return []
   (before, after) = last.cut('=')
   earlier = contents_in(pairs[..pairs.size - 1], name)
-  if before.trim() == name and after is some(content) {
-    earlier + [content.trim()]
-  } else {
-    earlier
-  }
+  if spells(before, name) and after is some(content) { earlier + [content.trim()] } else { earlier }
 }
+
+// Whether the text is exactly this name, apart from spaces and tabs around it.
+spec fn spells(text: [u8], name: [u8]) -> Bool { text.trim_chars(ascii_set(" \t")) == name }
 
 spec fn footprint_in(part: [u8]) -> Int {
   if part.trim().is_empty() { 0 } else { (part.trim() + "; ").size }
@@ -251,7 +250,7 @@ spec fn footprints_in(pairs: [[u8]], name: [u8]) -> [Int] {
   last = pairs.last() else return []
   (before, after) = last.cut('=')
   earlier = footprints_in(pairs[..pairs.size - 1], name)
-  if before.trim() != name or after is none { earlier } else { earlier + [footprint_in(last)] }
+  if not spells(before, name) or after is none { earlier } else { earlier + [footprint_in(last)] }
 }
 
 spec fn are_shortest(shortest: Shortest, footprints: [Int]) -> Bool {

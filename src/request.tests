@@ -94,3 +94,18 @@ test "a look-alike doesn't pass as a name with a protected prefix" {
 test "a content still loses any whitespace around it" {
   expect read_a("a=\u{c}\n x\r\t") == :complete("x")
 }
+
+test "any byte beside a name, but a space or a tab, makes it another name" {
+  byte = u8(each(0..256))
+  if byte is ';' | '=' { return }  // These end a name.
+
+  is_blank = byte is ' ' | '\t'
+  for padding in [concat([[byte]]), concat([" ", [byte], "\t"])] {
+    for (before, after) in [(padding, List<u8>()), (List<u8>(), padding), (padding, padding)] {
+      expect read_a(concat([before, "a", after, "=x"]))
+        == if is_blank { :complete("x") } else { :absent }
+      expect read_a(concat(["{index_of_abc}; a.1=a; a.2=b;", before, "a.3", after, "=c"]))
+        == if is_blank { :complete("abc") } else { :incomplete(3) }
+    }
+  }
+}

@@ -12,8 +12,15 @@ const size_limit = 160
 
 data Model { request: Text, repeats: Repeats, changes: List<Change>, expendable: List<Cookie> }
 
+// The parts as they were sent, since whitespace that doesn't count can still be part of a name.
 fn Model.parts(self) -> List<Text> {
-  @request.split(';').map(part => "{part.trim()}").filter(part => not part.is_empty())
+  @request.split(';').map(part => "{part}").filter(part => not part.trim().is_empty())
+}
+
+fn size_of(parts: [Text]) -> Int { parts.map(part => part.trim()).join("; ").size }
+
+fn is_named(part: Str, name: Str) -> Bool {
+  part.has('=') and part.cut('=').0.trim_chars(ascii_set(" \t")) == name
 }
 
 fn Model.headers_without(self, lost: [Cookie]) -> List<Text> {
@@ -22,12 +29,10 @@ fn Model.headers_without(self, lost: [Cookie]) -> List<Text> {
 }
 
 fn Model.parts_after(self, lines: [Text]) -> List<Text> {
-  var parts = @parts().sorted_by(part => part.size), added = List<Text>()
+  var parts = @parts().sorted_by(part => part.trim().size), added = List<Text>()
   for line in lines {
     name = line.cut('=').0
-    if parts.find_where(part => part.has('=') and part.cut('=').0.trim() == name) is some(at) {
-      _ = parts.remove(at)
-    }
+    if parts.find_where(part => is_named(part, name)) is some(at) { _ = parts.remove(at) }
 
     if not line.contains("; Max-Age=0;") { added.push(line.cut(';').0) }
   }
@@ -35,9 +40,7 @@ fn Model.parts_after(self, lines: [Text]) -> List<Text> {
   parts + added
 }
 
-fn Model.size_without(self, lost: [Cookie]) -> Int {
-  @parts_after(@headers_without(lost)).join("; ").size
-}
+fn Model.size_without(self, lost: [Cookie]) -> Int { size_of(@parts_after(@headers_without(lost))) }
 
 fn Model.answer(self, budget: Int) -> Budgeted {
   _ = @headers_without([])
@@ -55,7 +58,7 @@ fn Model.answer(self, budget: Int) -> Budgeted {
   }
 
   size = @size_without(lost)
-  if size > budget and size > @parts().join("; ").size {
+  if size > budget and size > size_of(@parts()) {
     fail ChangeError { name: @culprit(), reason: :over_budget(size) }
   }
 
@@ -68,7 +71,7 @@ fn Model.culprit(self) -> Text {
   for name in @changes.map(change => change.cookie().name) {
     if @expendable.any(cookie => cookie.name == name) { continue }
     alone = Model { ..self, changes: @changes.filter(change => change.cookie().name == name) }
-    bytes = @parts_after(alone.headers_without([])).sum(part => "{part}; ".size)
+    bytes = @parts_after(alone.headers_without([])).sum(part => "{part.trim()}; ".size)
     if bytes > most { (culprit, most) = (name, bytes) }
   }
 
@@ -114,6 +117,15 @@ table Form    | text: Str {
   stray_piece | ".7="
   foreign     | ".01="
   malformed   | ""
+  returned    | "\r="
+  fed_piece   | ".1\u{c}="
+}
+
+// What comes before the name.
+table Lead  | text: Str {
+  nothing   | ""
+  tab       | "\t"
+  form_feed | "\u{c}"
 }
 
 type Outcome = answered(Budgeted) | refused(ChangeError)
@@ -123,13 +135,14 @@ fn outcome(respond: fn() -> Budgeted fails ChangeError) -> Outcome {
 }
 
 test "a budget agrees with the model" (
-  parts: List<(Kind, Form, u8)>,
+  parts: List<(Lead, Kind, Form, u8)>,
   wishes: List<Wish>,
   listed: List<Kind>,
   repeats: Repeats,
 ) {
-  request =
-    parts.map(((kind, form, size)) => "{kind.label}{form.text}{"y".repeat(size)}").join(" ;; ")
+  request = parts
+    .map(((lead, kind, form, size)) => "{lead.text}{kind.label}{form.text}{"y".repeat(size)}")
+    .join(" ;; ")
   changes = wishes.map(wish => wish.change())
   expendable = listed.map(kind => kind.declare())
   model = Model { request, repeats, changes, expendable }
