@@ -28,6 +28,8 @@
     scope uses its name.
 13. A value that's set survives its own response, also in a client that ignores a path's case and last
     slash.
+14. A cookie is only ever read from pairs with exactly its name or its pieces' names, apart from spaces
+    and tabs.
 
 ## Other rules
 - `max_pieces` has no default. Without it:
@@ -55,7 +57,9 @@
   unless the paths look alike. There the name comes first, then each piece that was set, in rising order,
   and then higher pieces.
 - Every change writes its headers, even if the request already had that value or lacked the cookie.
-- ASCII whitespace around a sent name or content is ignored. Quotes around a content are kept.
+- Only spaces and tabs around a sent name are ignored. With any other byte there it's another name,
+  which no header removes.
+- Any ASCII whitespace around a sent content is ignored. Quotes around a content are kept.
 - A name that's sent twice with different contents reads as `:ambiguous`, unless the caller passes
   `:keep_first` to `Incoming.parse`. A missing piece is reported before an ambiguous piece.
 - If a request carries one name from two scopes, their pieces can't be told apart. A value may then

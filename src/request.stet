@@ -7,6 +7,10 @@ import ./pieces { Index, Layout }
 // A browser puts "; " between cookies.
 const separator_size = 2
 
+// All that a browser ignores around a name. With other whitespace there it's another name, which
+// lacks any prefix that the browser guards.
+const blanks = ascii_set(" \t")
+
 // What to do about a name that's sent twice with different contents. That happens when another path
 // or a sibling subdomain has set it too, and the request doesn't say which one is whose.
 pub type Repeats =
@@ -81,7 +85,7 @@ pub fn Incoming.parse(header: [u8], repeats: Repeats = :report) -> Incoming {
     // A cookie with no name, or one that isn't text, can't be one that was declared.
     (before, after) = pair.cut('=')
     untrimmed = after else continue
-    name = before.trim().utf8() else continue
+    name = before.trim_chars(blanks).utf8() else continue
 
     held = Held.content(untrimmed.trim())
     if edit sent.get(name) is some(earlier) {
