@@ -56,28 +56,24 @@ pub proof fn a_value_comes_back(
       and headers(changes, incoming, now, size_limit) returns lines
       and obeys(next, rules.lines_for(lines, cookie), cookie) {
     own = rules.lines_for(lines, cookie)
-    nothing_is_at_risk(own, changes[at], incoming, now)
-    begins_with_the_value(own, cookie, value, incoming, now)
-    prove every layout: Layout, lifetime: Text {
-      if layout.carries(value)
+    rules.nothing_is_at_risk(own, changes[at], incoming, now)
+    prove every line in own { is_deletion(line) or obeys_line(next, line) }
+    includes_the_value(own, cookie, value, incoming, now)
+    prove every current: List<Text>, layout: Layout, lifetime: Text {
+      if (every line in current { own.has(line) })
+          and layout.carries(value)
           and header.states_lifetime(lifetime, cookie.attributes.lifetime, now)
-          and rules.begins_by_writing(own, cookie, layout, lifetime) {
+          and rules.begins_by_writing(current, cookie, layout, lifetime) {
         Incoming.parse(next).read(cookie) == :complete(value)
       }
     } by {
-      layout_comes_back(own, cookie, value, layout, lifetime, now, next)
+      layout_comes_back(current, cookie, value, layout, lifetime, now, next)
     }
   }
 }
 
-// Neither an old copy nor a later header spoils what a change sets.
-proof fn nothing_is_at_risk(lines: [Text], change: Change, incoming: Incoming, now: Moment) {
-  require rules.carries_out(lines, change, incoming, now)
-  claim every at in 0..lines.size { not rules.is_at_risk(lines, at, change.cookie()) }
-}
-
-// Any deletions under a former path come after the value's headers.
-proof fn begins_with_the_value(
+// Any deletions under a former path come before or after the value's headers.
+proof fn includes_the_value(
   lines: [Text],
   cookie: Cookie,
   value: Text,
@@ -86,10 +82,11 @@ proof fn begins_with_the_value(
 ) {
   require rules.carries_out(lines, :set(cookie, value), incoming, now)
   require not rules.has_expired(cookie, now)
-  claim any layout: Layout, lifetime: Text {
-    layout.carries(value)
+  claim any current: List<Text>, layout: Layout, lifetime: Text {
+    (every line in current { lines.has(line) })
+      and layout.carries(value)
       and header.states_lifetime(lifetime, cookie.attributes.lifetime, now)
-      and rules.begins_by_writing(lines, cookie, layout, lifetime)
+      and rules.begins_by_writing(current, cookie, layout, lifetime)
   }
 }
 
@@ -104,8 +101,8 @@ proof fn layout_comes_back(
 ) {
   require layout.carries(value)
   require header.states_lifetime(lifetime, cookie.attributes.lifetime, now)
-  require rules.begins_by_writing(lines, cookie, layout, lifetime), obeys(next, lines, cookie)
-  require every at in 0..lines.size { not rules.is_at_risk(lines, at, cookie) }
+  require rules.begins_by_writing(lines, cookie, layout, lifetime)
+  require every line in lines { is_deletion(line) or obeys_line(next, line) }
   claim Incoming.parse(next).read(cookie) == :complete(value)
 
   incoming = Incoming.parse(next)
@@ -183,11 +180,11 @@ pub proof fn a_cleared_cookie_is_absent(
     own = rules.lines_for(lines, cookie)
     only_deletes(own, changes[at], incoming, now)
     prove every line in own { obeys_line(next, line) }
-    deletion_is_read(cookie.name, cookie.attributes)
+    header.deletion_is_read(cookie.name, cookie.attributes)
     prove every number: Int {
       if number >= 1 { sent(next, cookie.name + pieces.suffix(number)).is_empty() }
     } by {
-      deletion_is_read(cookie.name + pieces.suffix(number), cookie.attributes)
+      header.deletion_is_read(cookie.name + pieces.suffix(number), cookie.attributes)
     }
 
     unsent_is_absent(cookie, next)
@@ -214,15 +211,8 @@ proof fn only_deletes(lines: [Text], change: Change, incoming: Incoming, now: Mo
       every line in part { is_deletion(line) }
     }
   } by {
-    clears_are_deletions(part, cleared, incoming)
+    rules.clears_are_deletions(part, cleared, incoming, 0)
   }
-}
-
-proof fn clears_are_deletions(lines: [Text], cookie: Cookie, incoming: Incoming) {
-  require rules.clears(lines, cookie, incoming, 0)
-  claim every line in lines { is_deletion(line) }
-
-  deletion_is_read(cookie.name, cookie.attributes)
 }
 
 proof fn unsent_is_absent(cookie: Cookie, next: [u8]) {
@@ -232,12 +222,6 @@ proof fn unsent_is_absent(cookie: Cookie, next: [u8]) {
   }
 
   claim Incoming.parse(next).read(cookie) == :absent
-}
-
-proof fn deletion_is_read(name: [u8], attributes: Attributes) {
-  require not name.has('=')
-  claim name_in(header.deletion_of(name, attributes)) == name
-  claim is_deletion(header.deletion_of(name, attributes))
 }
 
 // A cookie that nobody changed is left alone, and so are its pieces.

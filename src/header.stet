@@ -141,3 +141,9 @@ pub spec fn setting_of(name: [u8], content: [u8], lifetime: [u8], attributes: At
 pub spec fn deletion_of(name: [u8], attributes: Attributes) -> [u8] {
   name + "=; Max-Age=0; Expires=Thu, 01 Jan 1970 00:00:00 GMT" + declared(attributes)
 }
+
+pub proof fn deletion_is_read(name: [u8], attributes: Attributes) {
+  require not name.has('=')
+  claim name_in(deletion_of(name, attributes)) == name
+  claim is_deletion(deletion_of(name, attributes))
+}

@@ -240,8 +240,11 @@ pub spec fn contents_in(pairs: [[u8]], name: [u8]) -> [[u8]] {
   if spells(before, name) and after is some(content) { earlier + [content.trim()] } else { earlier }
 }
 
+// The claims don't share the code's set, so that a slip in one shows.
+const space_and_tab = ascii_set(" \t")
+
 // Whether the text is exactly this name, apart from spaces and tabs around it.
-spec fn spells(text: [u8], name: [u8]) -> Bool { text.trim_chars(ascii_set(" \t")) == name }
+spec fn spells(text: [u8], name: [u8]) -> Bool { text.trim_chars(space_and_tab) == name }
 
 spec fn footprint_in(part: [u8]) -> Int {
   if part.trim().is_empty() { 0 } else { (part.trim() + "; ").size }

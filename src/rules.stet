@@ -339,3 +339,120 @@ pub proof fn includes_former_clear(
   require carries_out(deletions, :clear(former), incoming, now)
   claim every deletion in deletions { lines.has(deletion) }
 }
+
+pub proof fn clears_are_deletions(lines: [Text], cookie: Cookie, incoming: Incoming, count: Size) {
+  require clears(lines, cookie, incoming, count)
+  claim every line in lines { header.is_deletion(line) }
+
+  header.deletion_is_read(cookie.name, cookie.attributes)
+  prove every number: Int {
+    header.is_deletion(header.deletion_of(cookie.name + pieces.suffix(number), cookie.attributes))
+  } by {
+    header.deletion_is_read(cookie.name + pieces.suffix(number), cookie.attributes)
+  }
+}
+
+// Neither an old copy nor a later header spoils what a change sets.
+pub proof fn nothing_is_at_risk(lines: [Text], change: Change, incoming: Incoming, now: Moment) {
+  require carries_out(lines, change, incoming, now)
+  claim every at in 0..lines.size { not is_at_risk(lines, at, change.cookie()) }
+
+  if change.cookie().former() is some(former) {
+    prove every current: List<Text>, deletions: List<Text>, count: Size {
+      if lines
+            == (if deletes_first(change.cookie()) {
+              deletions + current
+            } else {
+              current + deletions
+            })
+          and sets_or_clears(current, change, incoming, now, count)
+          and clears(deletions, former, incoming, count) {
+        every at in 0..lines.size { not is_at_risk(lines, at, change.cookie()) }
+      }
+    } by {
+      move_is_safe(lines, current, deletions, count, change, former, incoming, now)
+    }
+  }
+}
+
+proof fn move_is_safe(
+  lines: [Text],
+  current: [Text],
+  deletions: [Text],
+  count: Size,
+  change: Change,
+  former: Cookie,
+  incoming: Incoming,
+  now: Moment,
+) {
+  spec cookie = change.cookie()
+
+  require cookie.former() == former
+  require lines == (if deletes_first(cookie) { deletions + current } else { current + deletions })
+  require sets_or_clears(current, change, incoming, now, count)
+  require clears(deletions, former, incoming, count)
+
+  claim every at in 0..lines.size { not is_at_risk(lines, at, cookie) }
+
+  clears_are_deletions(deletions, former, incoming, count)
+  sets_each_name_once(current, count, change, incoming, now)
+  confused_paths_look_alike(cookie.attributes.path, former.attributes.path)
+  prove every at, line in current {
+    if not header.is_deletion(line) {
+      deletions[at] == header.deletion_of(header.name_in(line), former.attributes)
+    }
+  }
+
+  prove every line in current {
+    header.name_in(header.deletion_of(header.name_in(line), former.attributes))
+      == header.name_in(line)
+  } by {
+    header.deletion_is_read(header.name_in(line), former.attributes)
+  }
+}
+
+// Only the name and the first `count` pieces are set, and no later header has their names.
+proof fn sets_each_name_once(
+  lines: [Text],
+  count: Size,
+  change: Change,
+  incoming: Incoming,
+  now: Moment,
+) {
+  spec cookie = change.cookie()
+
+  require sets_or_clears(lines, change, incoming, now, count)
+
+  claim every at, line in lines {
+    if not header.is_deletion(line) {
+      at <= count
+        and (if at == 0 {
+          header.name_in(line) == cookie.name
+        } else {
+          names_piece(line, cookie, at)
+        })
+        and every later in at + 1..lines.size {
+          header.name_in(lines[later]) != header.name_in(line)
+        }
+    }
+  }
+
+  header.deletion_is_read(cookie.name, cookie.attributes)
+  prove every number: Int, line: Text {
+    if deletes_piece(line, cookie, number) {
+      header.is_deletion(line) and names_piece(line, cookie, number)
+    }
+  } by {
+    header.deletion_is_read(cookie.name + pieces.suffix(number), cookie.attributes)
+  }
+
+  prove lines.size > count and header.name_in(lines[0]) == cookie.name
+  prove every at in 1..=count { names_piece(lines[at], cookie, at) }
+  prove every at in count + 1..lines.size {
+    any number: Int { number > count and deletes_piece(lines[at], cookie, number) }
+  }
+}
+
+proof fn confused_paths_look_alike(a: Str, b: Str) {
+  claim if may_be_confused(a, b) { look_alike(a, b) }
+}
