@@ -57,7 +57,6 @@ pub proof fn a_value_comes_back(
       and obeys(next, rules.lines_for(lines, cookie), cookie) {
     own = rules.lines_for(lines, cookie)
     rules.nothing_is_at_risk(own, changes[at], incoming, now)
-    prove every line in own { is_deletion(line) or obeys_line(next, line) }
     includes_the_value(own, cookie, value, incoming, now)
     prove every current: List<Text>, layout: Layout, lifetime: Text {
       if (every line in current { own.has(line) })
@@ -271,7 +270,6 @@ pub proof fn the_former_path_is_cleared(
 
   if headers(changes, incoming, now, size_limit) returns lines
       and headers([:clear(former)], incoming, now, size_limit) returns deletions {
-    prove rules.is_last([:clear(former)], 0)
     prove rules.lines_for(deletions, former) == deletions
     rules.includes_former_clear(
       rules.lines_for(lines, cookie),

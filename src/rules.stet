@@ -345,11 +345,6 @@ pub proof fn clears_are_deletions(lines: [Text], cookie: Cookie, incoming: Incom
   claim every line in lines { header.is_deletion(line) }
 
   header.deletion_is_read(cookie.name, cookie.attributes)
-  prove every number: Int {
-    header.is_deletion(header.deletion_of(cookie.name + pieces.suffix(number), cookie.attributes))
-  } by {
-    header.deletion_is_read(cookie.name + pieces.suffix(number), cookie.attributes)
-  }
 }
 
 // Neither an old copy nor a later header spoils what a change sets.
@@ -406,8 +401,6 @@ proof fn move_is_safe(
   prove every line in current {
     header.name_in(header.deletion_of(header.name_in(line), former.attributes))
       == header.name_in(line)
-  } by {
-    header.deletion_is_read(header.name_in(line), former.attributes)
   }
 }
 
