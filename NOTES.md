@@ -54,8 +54,9 @@
   paths.
 - Headers come in the order in which their cookies were first changed. For each cookie, the declared
   name comes first, then its pieces, then the deletions, and last those under its former path,
-  unless the paths look alike. There the name comes first, then each piece that was set, in rising order,
-  and then higher pieces.
+  which come first if the paths look alike.
+- Under a former path, the name is deleted first, then each piece that was set, in rising order, and
+  then higher pieces.
 - Every change writes its headers, even if the request already had that value or lacked the cookie.
 - Only spaces and tabs around a sent name are ignored. With any other byte there it's another name,
   which no header removes.

@@ -119,6 +119,8 @@ too, so the new value reads back whatever the old one was.
   headers instead. That's when they differ only in letter case, in slashes at the end, or in both, as
   /shop and `/Shop/` do. curl takes those as one path, so a later deletion would remove the new value.
 - A former path that's exactly the path is accepted, and adds no headers.
+- The jar file of curl 7.88.1 (`-b jar -c jar`) keeps only a response's last deletion. So there a moved
+  cookie's sign-out doesn't stick, and a split value's old copy partly stays. Its in-memory jar is right.
 - **If the old value may have had pieces, declare `max_pieces` too.** A request from outside the former
   path doesn't show them, so those higher than the new value's stay, until a change that sees them.
   **They take room that a budget can't see:** if 9,000 letters are replaced by 5,000, the expected size
@@ -249,14 +251,16 @@ The proofs are about the text of the headers. What a browser does with them is o
   instead. A cookie that nobody changed is left alone, and so are its pieces.
 - A name gets one header at most under its path, and one under its former path.
 - A cookie's last change decides its headers. `:set` writes the value under the declared name, or in
-  pieces with their index there, all with the declared lifetime and within `max_pieces`. `:clear`
-  deletes the declared name, and so does a `:set` whose deadline is in this second or an earlier one.
+  pieces with their index there, all with the declared lifetime, as far as a Max-Age of 2147483647 goes,
+  and within `max_pieces`. `:clear` deletes the declared name, and so does a `:set` whose deadline is in
+  this second or an earlier one.
 - Under its path, a changed cookie's *known* pieces are deleted, unless the new value needs them. No
   other piece is deleted. A piece is known if it was sent, is within `max_pieces`, or is listed by a
   sent index that isn't ambiguous and lists up to 255.
-- If the cookie has a different former path, its headers end by deleting its name and just its known
-  pieces there. That's all that a clear under that path would write. **These deletions have the
-  cookie's present domain and protections,** so they can miss an old copy whose `domain` or
+- If the cookie has a different former path, its name is deleted there, then each piece that's set, in
+  rising order, and then just its higher known pieces. That includes all that a clear under that path
+  would write. These deletions come together, before or after the cookie's other headers. **They have
+  the cookie's present domain and protections,** so they can miss an old copy whose `domain` or
   `partitioned` was different.
 - Conflicting declarations are always refused.
 - A refusal names a changed cookie, for one of these causes. For the last two, just where refusal
@@ -279,8 +283,9 @@ The proofs are about the text of the headers. What a browser does with them is o
   list would leave a size within the budget, or no larger than the request's.
 
 **Of reading** (src/request.stet):
-- `Incoming.parse` finds every `name=content` pair whose name is text, and nothing else. A name is
-  ambiguous just when its contents differ, and with `:keep_first` it has the first.
+- `Incoming.parse` finds every `name=content` pair whose name is text, and nothing else. Only spaces
+  and tabs around a name are ignored. A name is ambiguous just when its contents differ, and with
+  `:keep_first` it has the first.
 - A value is absent just when neither its name nor any piece was sent. It's incomplete if pieces were
   sent without that name, or if an index that isn't ambiguous lists a piece that wasn't sent.
 - A complete value is the decoding of all that its name held. If that was an index, it's the decoding
@@ -289,6 +294,9 @@ The proofs are about the text of the headers. What a browser does with them is o
 **From one request to the next** (proved.stet):
 - A value that's set reads back exactly, if the next Cookie header has its name and each of its pieces
   just once, as they were set, and none of the leftover pieces that were deleted.
+- A move doesn't get in the way of that. Each name that's set is deleted under a different former path,
+  whatever the request showed. If a client that ignores case and a last slash would take the two paths
+  as one, that deletion never comes after the header that sets the name.
 - A cookie that's cleared reads as absent, if the next Cookie header has none of the deleted names,
   and no piece beyond the known ones.
 
@@ -305,8 +313,9 @@ The proofs are about the text of the headers. What a browser does with them is o
 - That a browser does with the headers what those proofs suppose, and so ends up with the last value
   of each cookie and nothing else. tests/ plays generated visits, evictions, overlapping responses,
   moves and one name under several paths and hosts through a model of a browser. The model has no
-  cross-site requests, and no test uses a real browser. curl departs from it for a moved cookie, as
-  REVIEWS.md describes.
+  cross-site requests, and no test uses a real browser. It can confuse paths as curl does, but not lose
+  deletions as curl's jar file does.
+- Which other paths look alike, such as those that end in several slashes, and that the rest don't.
 - That the expected size is exactly that of the next Cookie header, for that model browser when it sends
   all its cookies and holds them under their declared scopes or former paths.
 - Which cookies a budget gives up when there's a choice, and their order. Also the exact size in a
@@ -316,5 +325,5 @@ The proofs are about the text of the headers. What a browser does with them is o
 - Which names, paths and domains are well-formed, and that a former path is refused just as that path
   would be, with the same reason.
 - That a value is split only when it must be, how many pieces it needs, the smallest limit that's
-  accepted, the order of deleted pieces, and that of different cookies' headers.
+  accepted, the order of deleted known pieces, and that of different cookies' headers.
 - That the server above runs as shown. test/readme_server.py builds it from this page.
