@@ -26,9 +26,6 @@ pub type Reason =
   | too_many_pieces(Int)  // This holds the number that the value needs.
   | over_budget(Int)      // This holds the size that the next Cookie header would reach.
 
-// A change's headers for the cookie's present path, and how many pieces they set.
-data Written { lines: List<Text>, piece_count: Size }
-
 pub ChangeError is Shown {
   fn text(self) -> Text {
     match @reason {
@@ -203,6 +200,9 @@ fn headers_for(change: Change, incoming: Incoming, now: Moment, limit: Int) -> L
     current.lines + deletions
   }
 }
+
+// A change's headers for the cookie's present path, and how many pieces they set.
+data Written { lines: List<Text>, piece_count: Size }
 
 fn set_or_clear(change: Change, incoming: Incoming, now: Moment, limit: Int) -> Written {
   claim if fails error { rules.prevents(error, change, now, limit) }

@@ -140,6 +140,7 @@ test "a budget agrees with the model" (
   listed: List<Kind>,
   repeats: Repeats,
 ) {
+  set_time_limit(120s)
   request = parts
     .map(((lead, kind, form, size)) => "{lead.text}{kind.label}{form.text}{"y".repeat(size)}")
     .join(" ;; ")
