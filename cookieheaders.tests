@@ -1,7 +1,4 @@
-const now = Moment.from_seconds(1_800_000_000)  // Fri, 15 Jan 2027 08:00:00 GMT
-const no_cookies = Incoming.parse("")
-const defaults = "Path=/; SameSite=Lax; Secure; HttpOnly"
-const expired = "Max-Age=0; Expires=Thu, 01 Jan 1970 00:00:00 GMT"
+import ./tests/helpers { defaults, expired, no_cookies, now }
 
 fn cookie_with(lifetime: Lifetime) -> Cookie { Cookie.declare("a", Attributes { lifetime }) }
 

@@ -4,19 +4,10 @@ import cookieheaders {
   Attributes, Budgeted, Change, ChangeError, Cookie, Incoming, Repeats, headers,
   headers_within_budget,
 }
-
-const now = Moment.from_seconds(1_800_000_000)
-const no_cookies = Incoming.parse("")
-const protections = "SameSite=Lax; Secure; HttpOnly"
+import ./helpers { deletion, moved, no_cookies, now, setting }
 
 fn set(name: Str, value: Str) -> Change { :set(Cookie.declare(name), value) }
 fn clear(name: Str) -> Change { :clear(Cookie.declare(name)) }
-
-fn setting(pair: Str) -> Text { "{pair}; Path=/; {protections}" }
-
-fn deletion(name: Str, path: Str = "/") -> Text {
-  "{name}=; Max-Age=0; Expires=Thu, 01 Jan 1970 00:00:00 GMT; Path={path}; {protections}"
-}
 
 fn respond(request: Str, changes: [Change], budget: Int, listed: [Str] = []) -> Budgeted {
   expendable = listed.map(name => Cookie.declare(name))
@@ -229,8 +220,6 @@ test "the changes are refused before the list, and the list before the budget" {
     reason: :conflicting_declarations,
   }
 }
-
-fn moved(name: Str) -> Cookie { Cookie.declare(name, Attributes { former_path: "/shop" }) }
 
 test "a cookie that's given up goes from its former path too" {
   tip = moved("tip")

@@ -6,8 +6,8 @@ import cookieheaders {
   headers_within_budget,
 }
 import ./browser { Browser }
+import ./helpers { no_cookies, now, play_visit, request_from }
 
-const now = Browser {}.now
 const size_limit = 160
 
 data Model { request: Text, repeats: Repeats, changes: List<Change>, expendable: List<Cookie> }
@@ -172,7 +172,7 @@ test "a browser sends just the expected size, and is never taken over the budget
   var browser = Browser {}
   browser.receive("ads=someone else's")
   for visit in visits {
-    before = Incoming.parse(browser.cookie_header())
+    before = request_from(browser)
     changes = visit.wishes.map(wish => wish.change())
     expendable = visit.listed.map(kind => kind.declare())
     answer = headers_within_budget(
@@ -183,16 +183,16 @@ test "a browser sends just the expected size, and is never taken over the budget
     }
 
     var unlimited = copy browser
-    for line in headers(changes, before, now, size_limit) { unlimited.receive(line) }
+    play_visit(edit unlimited, changes, size_limit)
     for line in answer.headers { browser.receive(line) }
     expect browser.cookie_header().size == answer.expected_size and answer.expected_size <= budget
 
     for kind in Kind.all {
-      reading = Incoming.parse(browser.cookie_header()).read(kind.declare())
+      reading = request_from(browser).read(kind.declare())
       if answer.given_up.has(kind.label) {
         expect visit.listed.has(kind) and reading == :absent
       } else {
-        expect reading == Incoming.parse(unlimited.cookie_header()).read(kind.declare())
+        expect reading == request_from(unlimited).read(kind.declare())
       }
     }
   }
@@ -210,13 +210,13 @@ test "the expected size is exact for a browser with copies under either path, or
   for (path, held_size) in [("/shop", old_size), ("/", new_size)] {
     size = held_size else continue
     earlier = Change.set(Cookie.declare(cookie.name, Attributes { path }), "y".repeat(size))
-    for line in headers([earlier], Incoming.parse(""), now, size_limit) { browser.receive(line) }
+    for line in headers([earlier], no_cookies, now, size_limit) { browser.receive(line) }
   }
 
   wish: Wish = if next_size is some(size) { :set(:moved, size) } else { :clear(:moved) }
   expendable: List<Cookie> = if is_listed { [cookie] } else { [] }
   budget = if is_listed { 0 } else { 8000 }
-  incoming = Incoming.parse(browser.cookie_header())
+  incoming = request_from(browser)
   answer = headers_within_budget([wish.change()], incoming, now, budget, expendable, size_limit)
 
   for line in answer.headers { browser.receive(line) }

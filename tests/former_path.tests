@@ -5,22 +5,8 @@ import cookieheaders {
   headers_within_budget,
 }
 import ./browser { Browser }
-
-const now = Browser {}.now
-const no_cookies = Incoming.parse("")
-const protections = "SameSite=Lax; Secure; HttpOnly"
-const expired = "Max-Age=0; Expires=Thu, 01 Jan 1970 00:00:00 GMT"
-
-fn moved(name: Str) -> Cookie { Cookie.declare(name, Attributes { former_path: "/shop" }) }
-
-fn setting(pair: Str, path: Str = "/") -> Text { "{pair}; Path={path}; {protections}" }
-
-fn deletion(name: Str, path: Str) -> Text { "{name}=; {expired}; Path={path}; {protections}" }
-
-fn Browser.request(self) -> Incoming { Incoming.parse(@cookie_header()) }
-
-fn Browser.visit(edit self, change: Change) {
-  for header in headers([change], @request(), @now, 200) { @receive(header) }
+import ./helpers {
+  Copies, deletion, expired, moved, no_cookies, now, play_visit, request_from, setting,
 }
 
 test "a cookie is deleted under its former path only once it's changed" {
@@ -39,12 +25,13 @@ test "signing out removes both copies, even if neither was sent" {
   var browser = Browser {}
   browser.receive(setting("sid=ann", "/shop"))
   browser.receive(setting("sid=bob"))
-  expect browser.cookie_header() == "sid=ann; sid=bob" and browser.request().read(sid) == :ambiguous
+  expect browser.cookie_header() == "sid=ann; sid=bob"
+    and request_from(browser).read(sid) == :ambiguous
 
-  written = headers([:clear(sid)], each(browser.request(), no_cookies), now)
+  written = headers([:clear(sid)], each(request_from(browser), no_cookies), now)
   expect written == [deletion("sid", "/"), deletion("sid", "/shop")]
   for header in written { browser.receive(header) }
-  expect browser.request().read(sid) == :absent
+  expect request_from(browser).read(sid) == :absent
 }
 
 test "a set whose deadline has come removes both copies" {
@@ -124,11 +111,11 @@ test "a former path that's the same as the path adds no headers, so the value st
   sid = Cookie.declare(name, Attributes { former_path: "/" })
   value = "x".repeat(each(5, 500))
   var browser = Browser {}
-  browser.visit(:set(sid, value))
-  expect browser.request().read(sid) == :complete(value)
+  play_visit(edit browser, [:set(sid, value)])
+  expect request_from(browser).read(sid) == :complete(value)
 
   plain = Cookie.declare(name)
-  incoming = browser.request()
+  incoming = request_from(browser)
   expect headers([:set(sid, "y")], incoming, now) == headers([:set(plain, "y")], incoming, now)
   expect headers([:clear(sid)], incoming, now) == headers([:clear(plain)], incoming, now)
 }
@@ -137,7 +124,9 @@ test "a path that differs only in case or a last slash is another path" {
   path: Text = each("/shop/", "/Shop")
   var browser = Browser {}
   browser.receive(setting("sid=ann", path))
-  browser.visit(:set(Cookie.declare("sid", Attributes { path: "/shop", former_path: path }), "bob"))
+  play_visit(edit browser, [
+    :set(Cookie.declare("sid", Attributes { path: "/shop", former_path: path }), "bob"),
+  ])
   expect browser.jar.size == 1 and browser.cookie_header() == "sid=bob"
 }
 
@@ -169,7 +158,6 @@ test "a limit that's too small for the former path is refused before the value i
 
 // A value of no copies stands for clearing the cart.
 data Step { is_at_home: Bool, copies: Copies }
-type Copies = Int where 0 <= it <= 5
 
 test "a returning visitor ends up with just what a new one would have" (
   old_copies: Copies,
@@ -183,7 +171,7 @@ test "a returning visitor ends up with just what a new one would have" (
 
   var browser = Browser {}
   old_cart = Cookie.declare("cart", Attributes { ..shared, path: from })
-  browser.visit(:set(old_cart, "a".repeat(100 * old_copies)))
+  play_visit(edit browser, [:set(old_cart, "a".repeat(100 * old_copies))])
 
   for step in steps {
     value = "b".repeat(100 * step.copies)
@@ -191,20 +179,20 @@ test "a returning visitor ends up with just what a new one would have" (
     browser.path = if step.is_at_home { "/" } else { "/shop/cart" }
 
     var cleared = copy browser
-    cleared.visit(:clear(old_cart))
-    browser.visit(change)
+    play_visit(edit cleared, [:clear(old_cart)])
+    play_visit(edit browser, [change])
     expect browser.jar.all((identity, _) => identity.scope.path == to or cleared.jar.has(identity))
 
     if not value.is_empty() {
-      expect Browser { ..browser, path: "/shop" }.request().read(cart) == :complete(value)
+      expect request_from(Browser { ..browser, path: "/shop" }).read(cart) == :complete(value)
     }
 
     // Otherwise a change from outside /shop may have left pieces there.
     if has_max_pieces or not step.is_at_home {
       var fresh = Browser {}
-      fresh.visit(change)
+      play_visit(edit fresh, [change])
       expected: Reading = if value.is_empty() { :absent } else { :complete(value) }
-      expect browser.jar == fresh.jar and fresh.request().read(cart) == expected
+      expect browser.jar == fresh.jar and request_from(fresh).read(cart) == expected
     }
   }
 }
@@ -213,17 +201,19 @@ test "higher old pieces that a change couldn't see stay unread, until a change t
   cart = moved("cart")
   value = "b".repeat(200)
   var browser = Browser { path: "/" }
-  browser.visit(:set(Cookie.declare("cart", Attributes { path: "/shop" }), "a".repeat(500)))
-  browser.visit(:set(cart, value))
+  play_visit(edit browser, [
+    :set(Cookie.declare("cart", Attributes { path: "/shop" }), "a".repeat(500)),
+  ])
+  play_visit(edit browser, [:set(cart, value)])
 
   browser.path = "/shop"
   expect browser.jar.keys().filter(it => it.scope.path == "/shop").map(it => it.name)
     == ["cart.3", "cart.4"]
-  expect browser.request().read(cart) == :complete(value)
+  expect request_from(browser).read(cart) == :complete(value)
   expect Incoming.parse(browser.cookie_header(), :keep_first).read(cart) == :complete(value)
 
-  browser.visit(:set(cart, value))
-  expect browser.request().read(cart) == :complete(value)
+  play_visit(edit browser, [:set(cart, value)])
+  expect request_from(browser).read(cart) == :complete(value)
   expect browser.jar.all((identity, _) => identity.scope.path == "/")
 }
 
@@ -240,11 +230,11 @@ test "a large value that's set from outside the former path replaces the pieces 
 
   c = moved("c")
   value = "y".repeat(new_size)
-  answer = headers_within_budget([:set(c, value)], browser.request(), now, 8000)
+  answer = headers_within_budget([:set(c, value)], request_from(browser), now, 8000)
   for header in answer.headers { browser.receive(header) }
   browser.path = "/shop"
   expect browser.cookie_header().size == next_size and answer.expected_size == expected_size
-  expect browser.request().read(c) == :complete(value)
+  expect request_from(browser).read(c) == :complete(value)
 
   current = headers([:set(Cookie.declare("c"), value)], no_cookies, now)
   expect current.map(line => "{line.cut('=').0}") == ["c", "c.1", "c.2"]
@@ -343,7 +333,9 @@ test "a value survives its own response, even in a client that confuses paths" (
   (path, former_path) = (each(Spelling.all).path, each(Spelling.all).path)
   var browser = Browser { path, confuses_paths }
   old_cart = Cookie.declare("cart", Attributes { path: former_path })
-  if old_copies > 0 { browser.visit(:set(old_cart, "a".repeat(100 * old_copies))) }
+  if old_copies > 0 {
+    play_visit(edit browser, [:set(old_cart, "a".repeat(100 * old_copies))])
+  }
 
   cart = Cookie.declare("cart", Attributes {
     path,
@@ -352,6 +344,6 @@ test "a value survives its own response, even in a client that confuses paths" (
   })
 
   value = "b".repeat(100 * copies)
-  browser.visit(:set(cart, value))
-  expect browser.request().read(cart) == :complete(value)
+  play_visit(edit browser, [:set(cart, value)])
+  expect request_from(browser).read(cart) == :complete(value)
 }

@@ -3,6 +3,7 @@
 
 import cookieheaders { Attributes, Change, Cookie, Incoming, Reading, Repeats, headers }
 import ./browser { Browser, Identity, Scope, Stored }
+import ./helpers { Copies, no_cookies, play_visit }
 
 table Page | host: Str         | path: Str {
   home     | "shop.example"    | "/"
@@ -42,7 +43,7 @@ fn Browser.read_at(self, page: Page, repeats: Repeats = :report) -> Reading {
 
 fn Browser.change_at(edit self, page: Page, change: Change) {
   (@host, @path) = (page.host, page.path)
-  for header in headers([change], @request_to(page), @now, 200) { @receive(header) }
+  play_visit(edit self, [change])
 }
 
 fn Browser.stored_for(self, cart: Cart) -> Map<Identity, Stored> {
@@ -54,7 +55,6 @@ fn Browser.stored_for(self, cart: Cart) -> Map<Identity, Stored> {
 
 // A value of no copies stands for clearing the cart.
 data Step { cart: Cart, is_at_home: Bool, copies: Copies }
-type Copies = Int where 0 <= it <= 5
 
 test "carts under several scopes are kept apart" (steps: List<Step>, has_max_pieces: Bool) {
   var browser = Browser {}, wanted = Map<Cart, Text>()
@@ -130,10 +130,10 @@ test "two scopes conflict just when a browser would keep two cookies" {
   for change in changes { apart.change_at(:eu_shop, change) }
   if apart.jar.size == 1 {
     var together = Browser { host: apart.host }
-    for header in headers(changes, Incoming.parse(""), together.now) { together.receive(header) }
+    for header in headers(changes, no_cookies, together.now) { together.receive(header) }
     expect together.jar == apart.jar
   } else {
-    expect headers(changes, Incoming.parse(""), apart.now) fails cookieheaders.ChangeError {
+    expect headers(changes, no_cookies, apart.now) fails cookieheaders.ChangeError {
       name: "cart",
       reason: :conflicting_declarations,
     }

@@ -2,6 +2,7 @@
 
 import cookieheaders { Attributes, Change, Cookie, Incoming, Lifetime, Reading, headers }
 import ./browser { Browser }
+import ./helpers { no_cookies, play_visit, request_from }
 
 table Kind | lifetime: Duration? {
   login    | 1h
@@ -23,19 +24,10 @@ fn declared(kind: Kind) -> Cookie {
   }
 }
 
-type Copies = Int where 0 <= it <= 60
-data Value { text: Text, copies: Copies }
+type Repetitions = Int where 0 <= it <= 60
+data Value { text: Text, repetitions: Repetitions }
 
-fn Value.expand(self) -> Text { @text.first_chars(20).repeat(@copies) }
-
-fn Browser.request(self) -> Incoming { Incoming.parse(@cookie_header()) }
-
-fn Browser.visit(edit self, changes: [Change], limit: Int = 200) {
-  for header in headers(changes, @request(), @now, limit) {
-    expect header.size <= limit and header.bytes.all(c => c is ' '..='~')
-    @receive(header)
-  }
-}
+fn Value.expand(self) -> Text { @text.first_chars(20).repeat(@repetitions) }
 
 type Wish = set(Kind, Value) | clear(Kind)
 data Visit { minutes_later: u8, wishes: List<Wish>, spare_bytes: u8 }
@@ -64,13 +56,13 @@ test "the browser holds what was last asked for, and nothing else" (visits: List
       }
     }
 
-    browser.visit(changes, limit)
+    play_visit(edit browser, changes, limit)
     expect_holds(browser, wanted)
   }
 }
 
 fn expect_holds(browser: Browser, wanted: Map<Kind, Wanted>) {
-  incoming = browser.request()
+  incoming = request_from(browser)
   for kind in Kind.all {
     expected: Reading = if wanted.get(kind) is some(latest) {
       :complete(latest.value)
@@ -84,7 +76,7 @@ fn expect_holds(browser: Browser, wanted: Map<Kind, Wanted>) {
   // A browser that never saw the earlier values can't hold anything stale.
   var fresh = Browser {}
   for kind, latest in wanted {
-    fresh.visit([:set(declared(kind), latest.value)], latest.limit)
+    play_visit(edit fresh, [:set(declared(kind), latest.value)], latest.limit)
   }
 
   expect Set.of(browser.jar.keys()) == Set.of(fresh.jar.keys())
@@ -95,7 +87,7 @@ test "a value can shrink through every size" {
   var browser = Browser {}
   for copies in reverse 0..300 {
     value = unit.repeat(copies)
-    browser.visit([:set(declared(:cart), value)])
+    play_visit(edit browser, [:set(declared(:cart), value)])
     expect_holds(browser, Map.of_pairs([
       (Kind.cart, Wanted { value, since: browser.now, limit: 200 }),
     ]))
@@ -105,14 +97,14 @@ test "a value can shrink through every size" {
 test "whichever cookie the browser evicts, the value is incomplete" (value: Value) {
   cart = declared(:cart)
   var browser = Browser {}
-  browser.visit([:set(cart, value.expand() + "x".repeat(200))])
+  play_visit(edit browser, [:set(cart, value.expand() + "x".repeat(200))])
 
   for number, identity in browser.jar.keys() {
     var forgetful = copy browser
     _ = forgetful.jar.swap_remove(identity)
-    expect forgetful.request().read(cart) == :incomplete(number)
+    expect request_from(forgetful).read(cart) == :incomplete(number)
 
-    forgetful.visit([:clear(cart)])
+    play_visit(edit forgetful, [:clear(cart)])
     expect forgetful.jar.is_empty()
   }
 }
@@ -121,14 +113,14 @@ test "overlapping responses never make a value that nobody set" (turns: [Bool; 1
   cart = declared(:cart)
   values = ["a".repeat(500), "b".repeat(each(5, 300, 700)), "c".repeat(each(5, 300, 700))]
   var browser = Browser {}
-  browser.visit([:set(cart, values[0])])
+  play_visit(edit browser, [:set(cart, values[0])])
 
   var responses =
-    values[1..].map(value => headers([:set(cart, value)], browser.request(), browser.now, 200))
+    values[1..].map(value => headers([:set(cart, value)], request_from(browser), browser.now, 200))
   for turn in turns {
     edit response = responses[if turn { 1 } else { 0 }]
     if not response.is_empty() { browser.receive(response.remove(0)) }
-    if browser.request().read(cart) is :complete(value) { expect values.has(value) }
+    if request_from(browser).read(cart) is :complete(value) { expect values.has(value) }
   }
 }
 
@@ -136,22 +128,20 @@ test "a request that doesn't carry the cookie can still replace it" {
   max_pieces: u8? = each(none, 4)
   cart = Cookie.declare("cart", Attributes { max_pieces })
   var browser = Browser {}
-  browser.visit([:set(cart, "x".repeat(400))])
+  play_visit(edit browser, [:set(cart, "x".repeat(400))])
 
-  for header in headers([:set(cart, "y")], Incoming.parse(""), browser.now) {
-    browser.receive(header)
-  }
+  for header in headers([:set(cart, "y")], no_cookies, browser.now) { browser.receive(header) }
 
-  expect browser.request().read(cart) == :complete("y")
+  expect request_from(browser).read(cart) == :complete("y")
   expect browser.jar.size == if max_pieces is none { 4 } else { 1 }
 }
 
 test "shrinking deletes the pieces that arrived just after the request left" {
   cart = declared(:cart)
   var browser = Browser {}
-  earlier = headers([:set(cart, "x".repeat(300))], browser.request(), browser.now, 200)
+  earlier = headers([:set(cart, "x".repeat(300))], request_from(browser), browser.now, 200)
   for header in earlier[..2] { browser.receive(header) }
-  incoming = browser.request()
+  incoming = request_from(browser)
   for header in earlier[2..] { browser.receive(header) }
   expect incoming.read(cart) == :incomplete(2)
 
@@ -166,15 +156,18 @@ test "with the index, a change leaves nothing stale, whichever pieces were sent"
 ) {
   cart = declared(:cart)
   var browser = Browser {}, fresh = Browser {}
-  browser.visit([:set(cart, before.expand() + "x".repeat(200))])
+  play_visit(edit browser, [:set(cart, before.expand() + "x".repeat(200))])
 
   names = ["cart"] + sent_numbers.map(number => "cart.{number}")
   var partial = copy browser
   partial.jar.retain((identity, _) => names.has(identity.name))
 
   change: Change = if after is some(value) { :set(cart, value.expand()) } else { :clear(cart) }
-  for header in headers([change], partial.request(), browser.now, 200) { browser.receive(header) }
-  fresh.visit([change])
+  for header in headers([change], request_from(partial), browser.now, 200) {
+    browser.receive(header)
+  }
+
+  play_visit(edit fresh, [change])
   expect browser.jar == fresh.jar
 }
 
@@ -195,8 +188,8 @@ test "a change anywhere in a large value is noticed" {
   cart = declared(:cart)
   value = List.filled_by(4000, number => number.zero_pad(5)).join("")
   var browser = Browser {}
-  browser.visit([:set(cart, value)], 4096)
-  expect browser.jar.size == 6 and browser.request().read(cart) == :complete(value)
+  play_visit(edit browser, [:set(cart, value)], 4096)
+  expect browser.jar.size == 6 and request_from(browser).read(cart) == :complete(value)
 
   identities = browser.jar.keys()
   identity = identities[each(1..6)]
@@ -205,12 +198,12 @@ test "a change anywhere in a large value is noticed" {
   all_but_last = piece[..piece.size - 1]
   for altered in ["x{piece[1..]}", "{all_but_last}x", "{all_but_last}", "{piece}0", ""] {
     browser.jar[identity].value = altered
-    expect browser.request().read(cart) == :damaged
+    expect request_from(browser).read(cart) == :damaged
   }
 
   swapped = replace(edit browser.jar[neighbor].value, piece)
   browser.jar[identity].value = swapped
-  expect browser.request().read(cart) == :damaged
+  expect request_from(browser).read(cart) == :damaged
 }
 
 // The longest ends with the year 9999.
@@ -224,11 +217,11 @@ test "a cookie stays for its whole lifetime, or at least 68 years, and no longer
   span = 1s * seconds
   lifetime = each(Lifetime.lasting(span), :until(browser.now + span))
   cookie = Cookie.declare("c", Attributes { lifetime })
-  browser.visit([:set(cookie, value.expand())])
+  play_visit(edit browser, [:set(cookie, value.expand())])
 
   stay = min(span - 1s, 24h * 366 * 17 + 24h * 365 * 51)
   browser.wait(stay)
-  expect browser.request().read(cookie) == :complete(value.expand())
+  expect request_from(browser).read(cookie) == :complete(value.expand())
   browser.wait(span - stay)
   expect browser.jar.is_empty()
 }
