@@ -75,7 +75,7 @@ test "the two shortest pairs are those that sorting would find" (
     == Shortest { first: sorted.get(0) else 0, second: sorted.get(1) else 0 }
 }
 
-test "a look-alike doesn't pass as a name with a protected prefix" {
+test "a name with a control character beside it doesn't pass as one with a protected prefix" {
   id = Cookie.declare("__Host-id")
   for header in [
     "\u{c}__Host-id=evil",

@@ -221,50 +221,7 @@ test "the changes are refused before the list, and the list before the budget" {
   }
 }
 
-test "a cookie that's given up goes from its former path too" {
-  tip = moved("tip")
-  expect headers_within_budget([:set(tip, "1"), set("sid", "abc")], no_cookies, now, 7, [tip])
-    == Budgeted {
-      headers: [deletion("tip"), deletion("tip", "/shop"), setting("sid=abc")],
-      given_up: ["tip"],
-      expected_size: 7,
-    }
-}
-
-test "a listed cookie that's kept isn't deleted under its former path" {
-  expect headers_within_budget([], Incoming.parse("tip=1; tip=2"), now, 12, [moved("tip")])
-    == Budgeted { headers: [], given_up: [], expected_size: 12 }
-}
-
-test "a moved cookie's headers remove up to two sent pairs, the shortest first" {
-  (request, next) = each(
-    ("x=1", "x=1; sid=bob"),
-    ("x=1; sid=ann", "x=1; sid=bob"),
-    ("x=1; sid=ann; sid=carol", "x=1; sid=bob"),
-    ("x=1; sid=carol; sid=ann; sid=dave", "x=1; sid=carol; sid=bob"),
-  )
-
-  changes = [Change.set(moved("sid"), "bob")]
-  expect headers_within_budget(changes, Incoming.parse(request), now, 99).expected_size == next.size
-}
-
-test "a deletion under a former path makes no room that isn't there" {
-  changes = [Change.set(moved("sid"), "carol")]
-  incoming = Incoming.parse("x=1; sid=ann")
-  expect headers_within_budget(changes, incoming, now, 13) fails ChangeError {
-    name: "sid",
-    reason: :over_budget(14),
-  }
-}
-
-test "a listed cookie's former path has to fit the limit, even with room to spare" {
-  expect headers_within_budget([], no_cookies, now, 8000, [moved("a")], 115) fails ChangeError {
-    name: "a",
-    reason: :limit_too_small(116),
-  }
-}
-
-test "no header removes a look-alike, which counts without the whitespace at its ends" {
+test "no header removes a name with a form feed, which counts without the whitespace at its ends" {
   expect respond("\u{c}__Host-id=evil", [clear("__Host-id")], 8000)
     == Budgeted { headers: [deletion("__Host-id")], given_up: [], expected_size: 14 }
 }

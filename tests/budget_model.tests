@@ -79,18 +79,18 @@ fn Model.culprit(self) -> Text {
 }
 
 // With so few cookies, the request, the changes and the list often overlap.
-table Kind  | label: Str {
-  plain     | "a"
-  lookalike | "a.1x"
-  capped    | "b"
-  lasting   | "c"
-  ended     | "d"
-  moved     | "e"
+table Kind   | label: Str {
+  plain      | "a"
+  piece_like | "a.1x"
+  capped     | "b"
+  lasting    | "c"
+  ended      | "d"
+  moved      | "e"
 }
 
 fn Kind.declare(self) -> Cookie {
   Cookie.declare(@label, match self {
-    :plain | :lookalike => Attributes {}
+    :plain | :piece_like => Attributes {}
     :capped => Attributes { max_pieces: 4, domain: "shop.example" }
     :lasting => Attributes { lifetime: :lasting(1h), path: "/shop" }
     :ended => Attributes { lifetime: :until(now) }
@@ -196,30 +196,4 @@ test "a browser sends just the expected size, and is never taken over the budget
       }
     }
   }
-}
-
-test "the expected size is exact for a browser with copies under either path, or both" (
-  old_size: u8?,
-  new_size: u8?,
-  next_size: u8?,
-  is_listed: Bool,
-) {
-  cookie = Kind.moved.declare()
-  var browser = Browser {}
-  browser.receive("ads=someone else's")
-  for (path, held_size) in [("/shop", old_size), ("/", new_size)] {
-    size = held_size else continue
-    earlier = Change.set(Cookie.declare(cookie.name, Attributes { path }), "y".repeat(size))
-    for line in headers([earlier], no_cookies, now, size_limit) { browser.receive(line) }
-  }
-
-  wish: Wish = if next_size is some(size) { :set(:moved, size) } else { :clear(:moved) }
-  expendable: List<Cookie> = if is_listed { [cookie] } else { [] }
-  budget = if is_listed { 0 } else { 8000 }
-  incoming = request_from(browser)
-  answer = headers_within_budget([wish.change()], incoming, now, budget, expendable, size_limit)
-
-  for line in answer.headers { browser.receive(line) }
-  expect browser.cookie_header().size == answer.expected_size
-  if is_listed { expect browser.cookie_header() == "ads=someone else's" }
 }

@@ -1,13 +1,15 @@
 // Examples of moving a cookie to another path, using only the package's public names.
+// Budgets for moved cookies are in budget_moves.tests.
 
 import cookieheaders {
   Attributes, Change, ChangeError, Cookie, Incoming, Reading, Repeats, headers,
-  headers_within_budget,
 }
 import ./browser { Browser }
 import ./helpers {
   Copies, deletion, expired, moved, no_cookies, now, play_visit, request_from, setting,
 }
+
+// ---- Which headers a move adds
 
 test "a cookie is deleted under its former path only once it's changed" {
   sid = moved("sid")
@@ -98,36 +100,30 @@ test "the added headers delete what's set, and then the rest of what the old cle
   expect headers(changes[..1], incoming, now, 200) == current + added
 }
 
+test "a former path that's exactly the path adds no headers, so the value stays" {
+  (name, path): (Text, Text) = each(("sid", "/"), ("__Host-sid", "/"), ("sid", "/shop"))
+  sid = Cookie.declare(name, Attributes { path, former_path: path })
+  expect headers([:set(sid, "bob")], no_cookies, now) == [setting("{name}=bob", path)]
+
+  value = "x".repeat(each(5, 500))
+  var browser = Browser {}
+  play_visit(edit browser, [:set(sid, value)])
+  expect request_from(browser).read(sid) == :complete(value)
+
+  plain = Cookie.declare(name, Attributes { path })
+  incoming = request_from(browser)
+  expect headers([:set(sid, "y")], incoming, now) == headers([:set(plain, "y")], incoming, now)
+  expect headers([:clear(sid)], incoming, now) == headers([:clear(plain)], incoming, now)
+}
+
+// ---- Refusals
+
 test "two changes conflict unless they have the same former path" {
   other = Cookie.declare("sid", Attributes { former_path: each("/old", none) })
   expect headers([:set(moved("sid"), "bob"), :clear(other)], no_cookies, now) fails ChangeError {
     name: "sid",
     reason: :conflicting_declarations,
   }
-}
-
-test "a former path that's the same as the path adds no headers, so the value stays" {
-  name = each("sid", "__Host-sid")
-  sid = Cookie.declare(name, Attributes { former_path: "/" })
-  value = "x".repeat(each(5, 500))
-  var browser = Browser {}
-  play_visit(edit browser, [:set(sid, value)])
-  expect request_from(browser).read(sid) == :complete(value)
-
-  plain = Cookie.declare(name)
-  incoming = request_from(browser)
-  expect headers([:set(sid, "y")], incoming, now) == headers([:set(plain, "y")], incoming, now)
-  expect headers([:clear(sid)], incoming, now) == headers([:clear(plain)], incoming, now)
-}
-
-test "a path that differs only in case or a last slash is another path" {
-  path: Text = each("/shop/", "/Shop")
-  var browser = Browser {}
-  browser.receive(setting("sid=ann", path))
-  play_visit(edit browser, [
-    :set(Cookie.declare("sid", Attributes { path: "/shop", former_path: path }), "bob"),
-  ])
-  expect browser.jar.size == 1 and browser.cookie_header() == "sid=bob"
 }
 
 test "a refusal asks for the least limit that suits both paths" {
@@ -155,6 +151,8 @@ test "a limit that's too small for the former path is refused before the value i
     reason: :limit_too_small(116),
   }
 }
+
+// ---- What a returning visitor ends up with
 
 // A value of no copies stands for clearing the cart.
 data Step { is_at_home: Bool, copies: Copies }
@@ -217,33 +215,6 @@ test "higher old pieces that a change couldn't see stay unread, until a change t
   expect browser.jar.all((identity, _) => identity.scope.path == "/")
 }
 
-test "a large value that's set from outside the former path replaces the pieces there" {
-  // The longer old value has a third piece, which nothing shows.
-  (old_size, new_size, expected_size, next_size) =
-    each((7000, 7000, 7033, 7033), (9000, 5000, 5033, 5943))
-
-  var browser = Browser { path: "/login" }
-  old_c = Cookie.declare("c", Attributes { path: "/shop" })
-  for header in headers([:set(old_c, "x".repeat(old_size))], no_cookies, now) {
-    browser.receive(header)
-  }
-
-  c = moved("c")
-  value = "y".repeat(new_size)
-  answer = headers_within_budget([:set(c, value)], request_from(browser), now, 8000)
-  for header in answer.headers { browser.receive(header) }
-  browser.path = "/shop"
-  expect browser.cookie_header().size == next_size and answer.expected_size == expected_size
-  expect request_from(browser).read(c) == :complete(value)
-
-  current = headers([:set(Cookie.declare("c"), value)], no_cookies, now)
-  expect current.map(line => "{line.cut('=').0}") == ["c", "c.1", "c.2"]
-  expect answer.headers == current + ["c", "c.1", "c.2"].map(name => deletion(name, "/shop"))
-}
-
-expect headers_within_budget([:set(moved("c"), "tea")], no_cookies, now, 8000).headers
-  == [setting("c=tea"), deletion("c", "/shop")]
-
 // A pair under the former path, and whether the request shows it. Number 0 is the name itself.
 data Held { number: Copies, content: Content, is_sent: Bool }
 
@@ -272,6 +243,18 @@ test "a value reads back, whatever the former path held and the request showed" 
   for header in written { browser.receive(header) }
   expect Incoming.parse(browser.cookie_header(), repeats).read(cart) == :complete(value)
   expect Set.of(written).size == written.size
+}
+
+// ---- Paths that look alike
+
+test "a path that differs only in case or a last slash is another path" {
+  path: Text = each("/shop/", "/Shop")
+  var browser = Browser {}
+  browser.receive(setting("sid=ann", path))
+  play_visit(edit browser, [
+    :set(Cookie.declare("sid", Attributes { path: "/shop", former_path: path }), "bob"),
+  ])
+  expect browser.jar.size == 1 and browser.cookie_header() == "sid=bob"
 }
 
 test "the deletion comes first just if the paths differ only in case or in slashes at the end" {
@@ -306,11 +289,6 @@ test "deletions that come first come straight before their own cookie's other he
   c = Cookie.declare("c", Attributes { path: "/shop", former_path: "/shop/" })
   expect headers([:set(Cookie.declare("tip"), "1"), :set(c, value)], no_cookies, now)
     == [setting("tip=1")] + ["c", "c.1", "c.2"].map(name => deletion(name, "/shop/")) + current
-}
-
-test "a former path that's exactly the path leaves only the header that sets" {
-  sid = Cookie.declare("sid", Attributes { path: "/shop", former_path: "/shop" })
-  expect headers([:set(sid, "bob")], no_cookies, now) == [setting("sid=bob", "/shop")]
 }
 
 table Spelling | path: Str {
