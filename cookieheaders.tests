@@ -1,4 +1,4 @@
-import ./tests/helpers { defaults, expired, no_cookies, now }
+import ./tests/helpers { defaults, deletion, expired, no_cookies, now }
 
 fn cookie_with(lifetime: Lifetime) -> Cookie { Cookie.declare("a", Attributes { lifetime }) }
 
@@ -184,6 +184,20 @@ test "clearing deletes each stray piece once, and nobody else's cookie" {
   expect deleted_names(headers([:clear(Cookie.declare("a"))], incoming, now)) == ["a", "a.7", "a.2"]
 }
 
+test "listed pieces are deleted in rising order, and then others in the order that they came" {
+  incoming = Incoming.parse("a=^3^0; a.9=x; a.2=x; a.5=x")
+  expect headers([:clear(Cookie.declare("a"))], incoming, now)
+    == ["a", "a.1", "a.2", "a.3", "a.9", "a.5"].map(name => deletion(name))
+}
+
+test "an ambiguous index lists no pieces, unless the first is kept" {
+  request = "a=^1^0; a=^3^0; a.2=x"
+  changes = [Change.clear(Cookie.declare("a"))]
+  expect headers(changes, Incoming.parse(request), now) == [deletion("a"), deletion("a.2")]
+  expect headers(changes, Incoming.parse(request, :keep_first), now)
+    == [deletion("a"), deletion("a.1"), deletion("a.2")]
+}
+
 test "an index is believed up to 255 pieces, even beyond max_pieces" {
   a = Cookie.declare("a", Attributes { max_pieces: each(none, 0) })
   expect deleted_names(headers([:set(a, "x")], Incoming.parse("a=^255^0; a.2=x"), now))
@@ -233,11 +247,11 @@ test "max_pieces refuses just the values that would be written in more" (text: T
   if needed == 0 { return }
 
   too_few = Cookie.declare("a", Attributes { lifetime, max_pieces: u8(needed - 1) })
-  expect refusal([:set(too_few, value)], limit) == some(:too_many_pieces(needed))
+  expect refusal([:set(too_few, value)], limit)?.reason == some(:too_many_pieces(needed))
 }
 
-fn refusal(changes: [Change], limit: Int) -> Reason? {
-  _ = headers(changes, no_cookies, now, limit) catch error { return error.reason }
+fn refusal(changes: [Change], limit: Int = 4096) -> ChangeError? {
+  _ = headers(changes, no_cookies, now, limit) catch error { return error }
   none
 }
 
@@ -260,6 +274,15 @@ test "the limit that a refusal asks for is the least that takes any value and an
   expect headers(changes, incoming, now, 131) fails ChangeError {
     name: "a",
     reason: :limit_too_small(132),
+  }
+}
+
+test "the longest lifetime needs room for its Max-Age as that's written" {
+  changes = [Change.set(cookie_with(:lasting(1s * 2_147_483_648)), "x")]
+  expect headers(changes, no_cookies, now, 138).map(line => line.size) == [102]
+  expect headers(changes, no_cookies, now, 137) fails ChangeError {
+    name: "a",
+    reason: :limit_too_small(138),
   }
 }
 
@@ -314,4 +337,20 @@ test "Max-Age stops at 2147483647, and Expires has the date that was asked for" 
   expect headers([:set(c, value)], no_cookies, now) == ["c={value}; {written}; {defaults}"]
   split = headers([:set(c, value + "v")], no_cookies, now)
   expect split.size == 3 and split.all(line => line.ends_with("; {written}; {defaults}"))
+}
+
+test "a refusal is shown as a sentence" {
+  a = Cookie.declare("a")
+  capped = Cookie.declare("a", Attributes { max_pieces: 2 })
+  elsewhere = Cookie.declare("a", Attributes { path: "/x" })
+  too_late = cookie_with(:until(Moment.from_seconds(253_402_300_800)))
+
+  expect refusal([:set(a, "x")], 111)?.text()
+    == "cookie a needs headers of 112 bytes, which is over the limit"
+  expect refusal([:set(capped, "x".repeat(9000))])?.text()
+    == "cookie a needs 3 pieces, which is over its max_pieces"
+  expect refusal([:set(a, "x"), :set(elsewhere, "x")])?.text()
+    == "cookie a is declared in two different ways"
+  expect refusal([:set(too_late, "x")])?.text()
+    == "cookie a would expire outside the years 1970 to 9999"
 }

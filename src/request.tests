@@ -6,6 +6,13 @@ expect read_a("a=") == :complete("")
 expect read_a(each("", "A=1", "aa=1", "a", "b=a=1")) == :absent
 expect read_a(each("a=100%", "a=%FF")) == :damaged
 
+expect read_a(`a="x"`) == :complete(`"x"`)
+
+test "an unsplit value that's cut short is noticed only if that breaks an escape" {
+  expect read_a("a=gree") == :complete("gree")
+  expect read_a("a=green%2") == :damaged
+}
+
 test "someone else's bad cookie doesn't hide a good one" {
   expect read_a(concat(["b=%; c=\"; junk; ", [0xff, '=', 0xfe], "; a=1"])) == :complete("1")
 }

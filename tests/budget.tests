@@ -4,7 +4,7 @@ import cookieheaders {
   Attributes, Budgeted, Change, ChangeError, Cookie, Incoming, Repeats, headers,
   headers_within_budget,
 }
-import ./helpers { deletion, moved, no_cookies, now, setting }
+import ./helpers { deletion, expired, no_cookies, now, protections, setting }
 
 fn set(name: Str, value: Str) -> Change { :set(Cookie.declare(name), value) }
 fn clear(name: Str) -> Change { :clear(Cookie.declare(name)) }
@@ -166,6 +166,20 @@ test "a listed cookie that's kept is left just as the changes have it" {
 test "a cookie that's listed twice counts once, at its first place" {
   expect respond("a=1; b=1", [], 3, ["a", "b", "a"]).given_up == ["a"]
   expect respond("a=1; b=1", [], 0, ["a", "a", "b"]).given_up == ["a", "b"]
+}
+
+test "a cookie that's listed twice is deleted with its domain as it was spelled last" {
+  expendable = [
+    Cookie.declare("a", Attributes { domain: ".Shop.Example" }),
+    Cookie.declare("b"),
+    Cookie.declare("a", Attributes { domain: "shop.example" }),
+  ]
+
+  expect headers_within_budget([], Incoming.parse("a=1; b=1"), now, 3, expendable) == Budgeted {
+    headers: ["a=; {expired}; Path=/; Domain=shop.example; {protections}"],
+    given_up: ["a"],
+    expected_size: 3,
+  }
 }
 
 test "a refusal never names an expendable cookie" {

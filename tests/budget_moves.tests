@@ -26,6 +26,17 @@ test "a cookie that's given up goes from its former path too" {
     }
 }
 
+test "a cookie that's given up goes from a look-alike former path first" {
+  tip = Cookie.declare("tip", Attributes { path: "/shop", former_path: "/shop/" })
+  incoming = Incoming.parse("tip=1; tip=22; sid=x")
+  expect headers_within_budget([:set(Cookie.declare("sid"), "abc")], incoming, now, 7, [tip])
+    == Budgeted {
+      headers: [setting("sid=abc"), deletion("tip", "/shop/"), deletion("tip", "/shop")],
+      given_up: ["tip"],
+      expected_size: 7,
+    }
+}
+
 test "a listed cookie that's kept isn't deleted under its former path" {
   expect headers_within_budget([], Incoming.parse("tip=1; tip=2"), now, 12, [moved("tip")])
     == Budgeted { headers: [], given_up: [], expected_size: 12 }

@@ -291,6 +291,19 @@ test "deletions that come first come straight before their own cookie's other he
     == [setting("tip=1")] + ["c", "c.1", "c.2"].map(name => deletion(name, "/shop/")) + current
 }
 
+test "deletions that come first include the pieces that were sent or are within max_pieces" {
+  value = "x".repeat(5000)
+  settings =
+    headers([:set(Cookie.declare("c", Attributes { path: "/shop" }), value)], no_cookies, now)
+  expect settings.map(line => "{line.cut('=').0}") == ["c", "c.1", "c.2"]
+
+  c = Cookie.declare("c", Attributes { path: "/shop", former_path: "/Shop", max_pieces: 3 })
+  expect headers([:set(c, value)], Incoming.parse("c.7=z"), now)
+    == ["c", "c.1", "c.2", "c.3", "c.7"].map(name => deletion(name, "/Shop"))
+      + settings
+      + [deletion("c.3", "/shop"), deletion("c.7", "/shop")]
+}
+
 table Spelling | path: Str {
   root         | "/"
   two_slashes  | "//"
