@@ -2,14 +2,14 @@
 // the text of the Set-Cookie headers to the text of the Cookie header.
 
 import ./cookieheaders { Change, Cookie, Incoming, headers }
-import ./src/declaration { Attributes, is_one_field }
-import ./src/header { content_in, is_deletion, name_in }
+import ./src/declaration { Attributes, spec_is_one_field }
+import ./src/header { spec_is_deletion, spec_line_content, spec_line_name }
 import ./src/pieces { Layout }
 import ./src/request
 import ./src/rules
 
 spec fn sent(cookie_header: [u8], name: [u8]) -> [[u8]] {
-  request.contents_in(cookie_header.parts(';'), name)
+  request.spec_contents(cookie_header.parts(';'), name)
 }
 
 // Whether a Cookie header has each cookie that these headers set, and none that they only delete.
@@ -25,13 +25,15 @@ spec fn obeys(cookie_header: [u8], lines: [Text], cookie: Cookie) -> Bool {
 
 spec fn is_replaced(line: [u8], lines: [Text]) -> Bool {
   opaque
-  is_deletion(line)
-    and any other in lines { name_in(other) == name_in(line) and not is_deletion(other) }
+  spec_is_deletion(line) and any other in lines {
+    spec_line_name(other) == spec_line_name(line) and not spec_is_deletion(other)
+  }
 }
 
 spec fn obeys_line(cookie_header: [u8], line: [u8]) -> Bool {
   opaque
-  sent(cookie_header, name_in(line)) == if is_deletion(line) { [] } else { [content_in(line)] }
+  sent(cookie_header, spec_line_name(line))
+    == if spec_is_deletion(line) { [] } else { [spec_line_content(line)] }
 }
 
 // The next request gives back exactly the value that was set last, whatever the former path held.
@@ -60,8 +62,8 @@ pub proof fn a_value_comes_back(
     includes_the_value(own, cookie, value, incoming, now)
     prove every current: List<Text>, layout: Layout, lifetime: Text {
       if (every line in current { own.has(line) })
-          and layout.carries(value)
-          and header.states_lifetime(lifetime, cookie.attributes.lifetime, now)
+          and layout.spec_carries(value)
+          and header.spec_states_lifetime(lifetime, cookie.attributes.lifetime, now)
           and rules.begins_by_writing(current, cookie, layout, lifetime) {
         Incoming.parse(next).read(cookie) == :complete(value)
       }
@@ -83,8 +85,8 @@ proof fn includes_the_value(
   require not rules.has_expired(cookie, now)
   claim any current: List<Text>, layout: Layout, lifetime: Text {
     (every line in current { lines.has(line) })
-      and layout.carries(value)
-      and header.states_lifetime(lifetime, cookie.attributes.lifetime, now)
+      and layout.spec_carries(value)
+      and header.spec_states_lifetime(lifetime, cookie.attributes.lifetime, now)
       and rules.begins_by_writing(current, cookie, layout, lifetime)
   }
 }
@@ -98,20 +100,20 @@ proof fn layout_comes_back(
   now: Moment,
   next: [u8],
 ) {
-  require layout.carries(value)
-  require header.states_lifetime(lifetime, cookie.attributes.lifetime, now)
+  require layout.spec_carries(value)
+  require header.spec_states_lifetime(lifetime, cookie.attributes.lifetime, now)
   require rules.begins_by_writing(lines, cookie, layout, lifetime)
-  require every line in lines { is_deletion(line) or obeys_line(next, line) }
+  require every line in lines { spec_is_deletion(line) or obeys_line(next, line) }
   claim Incoming.parse(next).read(cookie) == :complete(value)
 
   incoming = Incoming.parse(next)
   setting_comes_back(lines[0], cookie.name, layout.head, lifetime, cookie.attributes, now, next)
   prove every at, piece in layout.pieces {
-    incoming.holds(cookie.name + pieces.suffix(at + 1), piece)
+    incoming.spec_holds(cookie.name + pieces.spec_suffix(at + 1), piece)
   } by {
     setting_comes_back(
       lines[at + 1],
-      cookie.name + pieces.suffix(at + 1),
+      cookie.name + pieces.spec_suffix(at + 1),
       piece,
       lifetime,
       cookie.attributes,
@@ -133,18 +135,20 @@ proof fn setting_comes_back(
   now: Moment,
   next: [u8],
 ) {
-  require not name.has('='), is_one_field(content)
-  require header.states_lifetime(lifetime, attributes.lifetime, now)
-  require line == header.setting_of(name, content, lifetime, attributes)
-  claim not is_deletion(line)
-  claim if obeys_line(next, line) { Incoming.parse(next).holds(name, content) }
+  require not name.has('='), spec_is_one_field(content)
+  require header.spec_states_lifetime(lifetime, attributes.lifetime, now)
+  require line == header.spec_setting(name, content, lifetime, attributes)
+  claim not spec_is_deletion(line)
+  claim if obeys_line(next, line) { Incoming.parse(next).spec_holds(name, content) }
 
-  rest = (lifetime + header.declared(attributes))[1..]
+  rest = (lifetime + header.spec_declared(attributes))[1..]
   prove line == name + "=" + (content + ";" + rest)
 
   // A live cookie has no Max-Age, or a positive one with no leading zero.
   prove not rest.starts_with(" Max-Age=0")
-  prove name_in(line) == name and content_in(line) == content and not is_deletion(line)
+  prove spec_line_name(line) == name
+    and spec_line_content(line) == content
+    and not spec_is_deletion(line)
   prove if obeys_line(next, line) { sent(next, name) == [content] }
 }
 
@@ -164,7 +168,7 @@ pub proof fn a_cleared_cookie_is_absent(
 
   require changes[at] is :clear(_) or rules.has_expired(cookie, now)
   require every number: Int {
-    if number >= 1 and not sent(next, cookie.name + pieces.suffix(number)).is_empty() {
+    if number >= 1 and not sent(next, cookie.name + pieces.spec_suffix(number)).is_empty() {
       rules.may_hold(cookie, incoming, number)
     }
   }
@@ -181,9 +185,11 @@ pub proof fn a_cleared_cookie_is_absent(
     prove every line in own { obeys_line(next, line) }
     header.deletion_is_read(cookie.name, cookie.attributes)
     prove every number: Int {
-      if number >= 1 { sent(next, cookie.name + pieces.suffix(number)).is_empty() }
+      if number >= 1 {
+        sent(next, cookie.name + pieces.spec_suffix(number)).is_empty()
+      }
     } by {
-      header.deletion_is_read(cookie.name + pieces.suffix(number), cookie.attributes)
+      header.deletion_is_read(cookie.name + pieces.spec_suffix(number), cookie.attributes)
     }
 
     unsent_is_absent(cookie, next)
@@ -197,8 +203,8 @@ proof fn only_deletes(lines: [Text], change: Change, incoming: Incoming, now: Mo
   require rules.carries_out(lines, change, incoming, now)
   require change is :clear(_) or rules.has_expired(cookie, now)
 
-  claim every line in lines { is_deletion(line) }
-  claim lines.has(header.deletion_of(cookie.name, cookie.attributes))
+  claim every line in lines { spec_is_deletion(line) }
+  claim lines.has(header.spec_deletion(cookie.name, cookie.attributes))
   claim every number: Int {
     if number >= 1 and rules.may_hold(cookie, incoming, number) {
       any line in lines { rules.deletes_piece(line, cookie, number) }
@@ -207,7 +213,7 @@ proof fn only_deletes(lines: [Text], change: Change, incoming: Incoming, now: Mo
 
   prove every part: List<Text>, cleared: Cookie {
     if rules.clears(part, cleared, incoming, 0) {
-      every line in part { is_deletion(line) }
+      every line in part { spec_is_deletion(line) }
     }
   } by {
     rules.clears_are_deletions(part, cleared, incoming, 0)
@@ -217,7 +223,9 @@ proof fn only_deletes(lines: [Text], change: Change, incoming: Incoming, now: Mo
 proof fn unsent_is_absent(cookie: Cookie, next: [u8]) {
   require sent(next, cookie.name).is_empty()
   require every number: Int {
-    if number >= 1 { sent(next, cookie.name + pieces.suffix(number)).is_empty() }
+    if number >= 1 {
+      sent(next, cookie.name + pieces.spec_suffix(number)).is_empty()
+    }
   }
 
   claim Incoming.parse(next).read(cookie) == :absent

@@ -1,7 +1,7 @@
 // What a budgeted answer has to say. Only claims use these terms.
 
 import ./declaration { Cookie }
-import ./header { content_in, is_deletion, name_in }
+import ./header { spec_is_deletion, spec_line_content, spec_line_name }
 import ./request { Incoming }
 import ./response { Change, ChangeError }
 import ./rules
@@ -15,17 +15,22 @@ pub spec fn expected_size(lines: [Text], incoming: Incoming) -> Int {
 pub spec fn growth(lines: [Text], incoming: Incoming) -> Int {
   line = lines.last() else return 0
   earlier = lines[..lines.size - 1]
-  growth(earlier, incoming) + growth_from(line, has_name(earlier, name_in(line)), incoming)
+  growth(earlier, incoming) + growth_from(line, has_name(earlier, spec_line_name(line)), incoming)
 }
 
 pub spec fn has_name(lines: [Text], name: [u8]) -> Bool {
-  any line in lines { name_in(line) == name }
+  any line in lines { spec_line_name(line) == name }
 }
 
 pub spec fn growth_from(line: [u8], is_second: Bool, incoming: Incoming) -> Int {
   opaque
-  added = if is_deletion(line) { 0 } else { (name_in(line) + "=" + content_in(line) + "; ").size }
-  shortest = incoming.shortest(name_in(line))
+  added = if spec_is_deletion(line) {
+    0
+  } else {
+    (spec_line_name(line) + "=" + spec_line_content(line) + "; ").size
+  }
+
+  shortest = incoming.spec_shortest(spec_line_name(line))
   added - if is_second { shortest.second } else { shortest.first }
 }
 

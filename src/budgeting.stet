@@ -109,8 +109,11 @@ pub fn headers(
   size = Int(header_size(next_footprint(written, incoming)))
 
   // The savings add up to the real difference, both for the chosen losses and for all of them.
-  prove every at, clear in clears { is_lost(clear.cookie(), losses) } by { has_a_last(clears, at) }
-  prove are_measured(losses, clears, keeping_all, losing_all, incoming)
+  prove every at, clear in clears { spec_is_lost(clear.cookie(), losses) } by {
+    has_a_last(clears, at)
+  }
+
+  prove spec_are_measured(losses, clears, keeping_all, losing_all, incoming)
   proof savings_add_up(
     changes, clears, needed, chosen, keeping_all, losing_all, written, incoming, now, size_limit,
   )
@@ -132,16 +135,21 @@ pub fn headers(
 fn choose(losses: [Loss], footprint: i128, budget: Int) -> List<Loss> {
   claim every loss in result { losses.has(loss) }
   claim if header_size(footprint) <= budget { result.is_empty() }
-  claim if names_differ(losses) { names_differ(result) }
-  claim every loss in result { is_over(footprint - saved_by(result) + loss.saving, budget) }
-  claim if is_over(footprint - saved_by(result), budget) { saved_by(result) >= saved_by(losses) }
+  claim if spec_names_differ(losses) { spec_names_differ(result) }
+  claim every loss in result {
+    spec_is_over(footprint - spec_saved_by(result) + loss.saving, budget)
+  }
+
+  claim if spec_is_over(footprint - spec_saved_by(result), budget) {
+    spec_saved_by(result) >= spec_saved_by(losses)
+  }
 
   var taken = List<Loss>(), left = footprint
   for at, loss in losses {
     invariant every other in taken { losses[..at].has(other) and other.saving > 0 }
-    invariant if names_differ(losses) { names_differ(taken) }
-    invariant left == footprint - saved_by(taken)
-    invariant if is_over(left, budget) { saved_by(taken) >= saved_by(losses[..at]) }
+    invariant if spec_names_differ(losses) { spec_names_differ(taken) }
+    invariant left == footprint - spec_saved_by(taken)
+    invariant if spec_is_over(left, budget) { spec_saved_by(taken) >= spec_saved_by(losses[..at]) }
 
     if header_size(left) > budget and loss.saving > 0 {
       taken.push(loss)
@@ -153,12 +161,12 @@ fn choose(losses: [Loss], footprint: i128, budget: Int) -> List<Loss> {
   var needed = List<Loss>()
   for at, loss in reverse taken {
     invariant every other in needed {
-      taken[at..].has(other) and is_over(left + other.saving, budget)
+      taken[at..].has(other) and spec_is_over(left + other.saving, budget)
     }
 
-    invariant if names_differ(taken) { names_differ(needed) }
-    invariant left == footprint - saved_by(taken[..at]) - saved_by(needed)
-    invariant if is_over(left, budget) { left == footprint - saved_by(taken) }
+    invariant if spec_names_differ(taken) { spec_names_differ(needed) }
+    invariant left == footprint - spec_saved_by(taken[..at]) - spec_saved_by(needed)
+    invariant if spec_is_over(left, budget) { left == footprint - spec_saved_by(taken) }
 
     if header_size(left + loss.saving) <= budget { left += loss.saving } else { needed.push(loss) }
   }
@@ -187,7 +195,7 @@ fn Growths.of(lines: [Text], incoming: Incoming) -> Growths {
     result.get(cookie) == budget_rules.growth_of(cookie, lines, incoming)
   }
 
-  groups = lines.group_by(line => "{pieces.owner(header.name_of(line))}")
+  groups = lines.group_by(line => "{pieces.owner(header.line_name(line))}")
   prove every cookie: Cookie {
     (groups.get(cookie.name) else []) == rules.lines_for(lines, cookie)
   }
@@ -216,10 +224,10 @@ fn growth(lines: [Text], incoming: Incoming) -> Growth {
     invariant total == budget_rules.growth(lines[..at], incoming)
     invariant every other: Text { seen.has(other) == budget_rules.has_name(lines[..at], other) }
 
-    name = header.name_of(line)
-    shortest = incoming.least_footprints(name)
+    name = header.line_name(line)
+    shortest = incoming.shortest(name)
     total -= if seen.add(name) { shortest.first } else { shortest.second }
-    if header.pair_set_by(line) is some(pair) { total += request.footprint_of(pair) }
+    if header.pair_set_by(line) is some(pair) { total += request.part_footprint(pair) }
   }
 
   Growth.of(total) else panic("the request and the headers fit in memory")

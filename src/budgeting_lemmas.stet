@@ -4,13 +4,13 @@
 part of budgeting
 
 // Whether this is the last change to its cookie.
-spec fn is_a_last(change: Change, changes: [Change]) -> Bool {
+spec fn spec_is_a_last(change: Change, changes: [Change]) -> Bool {
   any at, other in changes { rules.is_last(changes, at) and other == change }
 }
 
 proof fn stays_last(change: Change, earlier: [Change], later: [Change]) {
-  require is_a_last(change, later)
-  claim is_a_last(change, earlier + later)
+  require spec_is_a_last(change, later)
+  claim spec_is_a_last(change, earlier + later)
 }
 
 // Each cookie's last change has already been accepted, by one of the two earlier calls.
@@ -25,17 +25,17 @@ proof fn fewer_clears_succeed(
   require changes.size + clears.size <= 1 << 48
   require response.headers(changes, incoming, now, size_limit) returns _
   require response.headers(changes + clears, incoming, now, size_limit) returns _
-  require every change in chosen { is_a_last(change, clears) }
+  require every change in chosen { spec_is_a_last(change, clears) }
   claim if changes.size + chosen.size <= 1 << 48 {
     not (response.headers(changes + chosen, incoming, now, size_limit) fails _)
   }
 }
 
-spec fn saved_by(losses: [Loss]) -> Int { losses.sum(loss => loss.saving) }
+spec fn spec_saved_by(losses: [Loss]) -> Int { losses.sum(loss => loss.saving) }
 
-spec fn is_over(footprint: Int, budget: Int) -> Bool { max(footprint - 2, 0) > budget }
+spec fn spec_is_over(footprint: Int, budget: Int) -> Bool { max(footprint - 2, 0) > budget }
 
-spec fn names_differ(losses: [Loss]) -> Bool {
+spec fn spec_names_differ(losses: [Loss]) -> Bool {
   every at in 0..losses.size {
     every earlier in 0..at {
       losses[earlier].clear.cookie().name != losses[at].clear.cookie().name
@@ -43,7 +43,7 @@ spec fn names_differ(losses: [Loss]) -> Bool {
   }
 }
 
-spec fn saves(loss: Loss, before: [Text], after: [Text], incoming: Incoming) -> Bool {
+spec fn spec_saves(loss: Loss, before: [Text], after: [Text], incoming: Incoming) -> Bool {
   cookie = loss.clear.cookie()
   loss.saving
     == budget_rules.growth_of(cookie, before, incoming)
@@ -51,23 +51,23 @@ spec fn saves(loss: Loss, before: [Text], after: [Text], incoming: Incoming) -> 
 }
 
 // Whether each loss is the last clear of a different cookie, with the right saving.
-spec fn are_measured(
+spec fn spec_are_measured(
   losses: [Loss],
   clears: [Change],
   before: [Text],
   after: [Text],
   incoming: Incoming,
 ) -> Bool {
-  names_differ(losses) and every loss in losses {
-    is_a_last(loss.clear, clears) and saves(loss, before, after, incoming)
+  spec_names_differ(losses) and every loss in losses {
+    spec_is_a_last(loss.clear, clears) and spec_saves(loss, before, after, incoming)
   }
 }
 
-spec fn is_lost(cookie: Cookie, losses: [Loss]) -> Bool {
+spec fn spec_is_lost(cookie: Cookie, losses: [Loss]) -> Bool {
   any loss in losses { loss.clear.cookie().name == cookie.name }
 }
 
-spec fn are_owned(lines: [Text], changes: [Change]) -> Bool {
+spec fn spec_are_owned(lines: [Text], changes: [Change]) -> Bool {
   every line in lines {
     any change in changes { rules.belongs_to(line, change.cookie()) }
   }
@@ -106,7 +106,7 @@ proof fn leaves_others(cookie: Cookie, other: Cookie, lines: [Text]) {
 
 // Headers with no name in common never compete for a sent pair.
 proof fn growths_add_up(a: [Text], b: [Text], incoming: Incoming) {
-  require every line in b { not budget_rules.has_name(a, header.name_in(line)) }
+  require every line in b { not budget_rules.has_name(a, header.spec_line_name(line)) }
   claim budget_rules.growth(a + b, incoming)
     == budget_rules.growth(a, incoming) + budget_rules.growth(b, incoming)
 
@@ -115,7 +115,7 @@ proof fn growths_add_up(a: [Text], b: [Text], incoming: Incoming) {
 
 // The order of different cookies' headers makes no difference.
 proof fn grow_alike(a: [Text], b: [Text], owners: [Change], incoming: Incoming) {
-  require are_owned(a, owners), are_owned(b, owners)
+  require spec_are_owned(a, owners), spec_are_owned(b, owners)
   require every cookie: Cookie { rules.lines_for(a, cookie) == rules.lines_for(b, cookie) }
   claim budget_rules.growth(a, incoming) == budget_rules.growth(b, incoming)
   decreases owners.size
@@ -135,13 +135,13 @@ proof fn grow_alike(a: [Text], b: [Text], owners: [Change], incoming: Incoming) 
 
 // If only the lost cookies' headers differ, the growths differ by what those save.
 proof fn differ_by(losses: [Loss], a: [Text], b: [Text], owners: [Change], incoming: Incoming) {
-  require are_owned(a, owners), are_owned(b, owners)
-  require names_differ(losses), every loss in losses { saves(loss, a, b, incoming) }
+  require spec_are_owned(a, owners), spec_are_owned(b, owners)
+  require spec_names_differ(losses), every loss in losses { spec_saves(loss, a, b, incoming) }
   require every cookie: Cookie {
-    is_lost(cookie, losses) or rules.lines_for(a, cookie) == rules.lines_for(b, cookie)
+    spec_is_lost(cookie, losses) or rules.lines_for(a, cookie) == rules.lines_for(b, cookie)
   }
 
-  claim budget_rules.growth(a, incoming) == budget_rules.growth(b, incoming) + saved_by(losses)
+  claim budget_rules.growth(a, incoming) == budget_rules.growth(b, incoming) + spec_saved_by(losses)
   decreases losses.size
 
   if losses.last() is some(last) {
@@ -229,11 +229,11 @@ proof fn savings_add_up(
   require response.headers(changes + clears, incoming, now, size_limit) returns b
     and b == losing_all
   require response.headers(changes + chosen, incoming, now, size_limit) returns c and c == written
-  require are_measured(losses, clears, keeping_all, losing_all, incoming)
-  require every loss in losses { is_a_last(loss.clear, chosen) }
-  require every change in chosen { is_lost(change.cookie(), losses) }
+  require spec_are_measured(losses, clears, keeping_all, losing_all, incoming)
+  require every loss in losses { spec_is_a_last(loss.clear, chosen) }
+  require every change in chosen { spec_is_lost(change.cookie(), losses) }
   claim budget_rules.growth(keeping_all, incoming)
-    == budget_rules.growth(written, incoming) + saved_by(losses)
+    == budget_rules.growth(written, incoming) + spec_saved_by(losses)
   claim every loss in losses {
     every cookie: Cookie {
       if cookie.name == loss.clear.cookie().name {
@@ -253,7 +253,7 @@ proof fn savings_add_up(
   }
 
   prove every cookie: Cookie {
-    if not is_lost(cookie, losses) {
+    if not spec_is_lost(cookie, losses) {
       rules.lines_for(keeping_all, cookie) == rules.lines_for(written, cookie)
     }
   } by {

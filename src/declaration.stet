@@ -55,18 +55,19 @@ pub DeclarationError is Shown {
 }
 
 pub type Cookie { pub readonly name: Text, pub readonly attributes: Attributes }
-  claim is_consistent(@name, @attributes)
-  claim not @name.has('=') and not pieces.names_a_piece(@name)
-  claim is_one_field(@name) and is_one_field(@attributes.path)
-  claim if @attributes.former_path is some(path) { is_one_field(path) }
-  claim if @attributes.domain is some(domain) { is_one_field(domain) }
+  claim spec_is_consistent(@name, @attributes)
+  claim not @name.has('=') and not pieces.spec_is_piece_name(@name)
+  claim spec_is_one_field(@name) and spec_is_one_field(@attributes.path)
+  claim if @attributes.former_path is some(path) { spec_is_one_field(path) }
+  claim if @attributes.domain is some(domain) { spec_is_one_field(domain) }
   claim if @attributes.lifetime is :lasting(duration) { duration >= 1s }
 
 // Checks a cookie's name and attributes. By default it's a session cookie for the whole of one
 // host, which is Secure, HttpOnly and SameSite=Lax.
 pub fn Cookie.declare(name: Str, attributes: Attributes = Attributes {}) -> Cookie
     fails DeclarationError {
-  claim succeeds == (malformation(name, attributes) is none and is_consistent(name, attributes))
+  claim succeeds
+    == (malformation(name, attributes) is none and spec_is_consistent(name, attributes))
   claim if succeeds { result.name == name and result.attributes == attributes }
 
   if malformation(name, attributes) is some(error) { fail error }
@@ -151,7 +152,7 @@ fn contradiction(name: Str, attributes: Attributes) -> DeclarationError? {
 }
 
 // What browsers ask of a cookie's attributes before they store it.
-spec fn is_consistent(name: Str, attributes: Attributes) -> Bool {
+spec fn spec_is_consistent(name: Str, attributes: Attributes) -> Bool {
   Attributes { path, former_path, domain, secure, http_only, same_site, partitioned, .. } =
     attributes
   lower_name = name.lower_ascii()
@@ -165,6 +166,6 @@ spec fn is_consistent(name: Str, attributes: Attributes) -> Bool {
 }
 
 // Whether the text can go in a header without starting another attribute or another header.
-pub spec fn is_one_field(text: [u8]) -> Bool {
+pub spec fn spec_is_one_field(text: [u8]) -> Bool {
   every c in text { 0x20 < c < 0x7f and c != ';' }
 }

@@ -11,7 +11,7 @@ const max_character_size = 12
 pub fn encode(value: Str) -> Text {
   claim every c in result { 0x20 < c < 0x7f and c is not '"' | ',' | ';' | '\\' | '^' }
   claim result.percent_decoded(false) == some(value.bytes)
-  claim result.size == encoded_size(value)
+  claim result.size == spec_encoded_size(value)
 
   value.percent_encode(unescaped)
 }
@@ -44,11 +44,13 @@ fn starts_character(encoded: [u8], at: Size) -> Bool {
   not is_inside_escape and not continues_utf8
 }
 
-pub spec fn encodes(encoded: [u8], value: Str) -> Bool {
+pub spec fn spec_encodes(encoded: [u8], value: Str) -> Bool {
   not encoded.starts_with("^") and encoded.percent_decoded(false) == some(value.bytes)
 }
 
-pub spec fn encoded_size(value: Str) -> Int { value.bytes.percent_encoded(unescaped, false).size }
+pub spec fn spec_encoded_size(value: Str) -> Int {
+  value.bytes.percent_encoded(unescaped, false).size
+}
 
 pub proof fn decode_undoes_encode(value: Str) {
   claim decode(encode(value)) is some(decoded) and decoded == value

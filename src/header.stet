@@ -20,10 +20,10 @@ pub type Expiry =
   | out_of_range
 
 pub fn expiry(lifetime: Lifetime, now: Moment) -> Expiry {
-  claim (result is :passed) == (seconds_left(lifetime, now) is some(left) and left <= 0)
-  claim if result is :alive(text) { states_lifetime(text, lifetime, now) }
+  claim (result is :passed) == (spec_seconds_left(lifetime, now) is some(left) and left <= 0)
+  claim if result is :alive(text) { spec_states_lifetime(text, lifetime, now) }
   claim if result is :alive(text) { text.size <= max_lifetime_size }
-  claim if result is :out_of_range { ends_out_of_range(lifetime, now) }
+  claim if result is :out_of_range { spec_ends_out_of_range(lifetime, now) }
 
   seconds = match lifetime {
     :session => return :alive("")
@@ -41,8 +41,8 @@ pub fn expiry(lifetime: Lifetime, now: Moment) -> Expiry {
 }
 
 pub fn setting(name: Str, content: Str, lifetime: Str, attributes: Attributes) -> Text {
-  claim result == setting_of(name, content, lifetime, attributes)
-  claim if not name.has('=') { name_in(result) == name }
+  claim result == spec_setting(name, content, lifetime, attributes)
+  claim if not name.has('=') { spec_line_name(result) == name }
 
   "{name}={content}{lifetime}{scope(attributes)}{protections(attributes)}"
 }
@@ -50,18 +50,18 @@ pub fn setting(name: Str, content: Str, lifetime: Str, attributes: Attributes) -
 // A deletion repeats the protections too. Without them, a browser would ignore it for a name with a
 // prefix, or look for a partitioned cookie in the wrong jar.
 pub fn deletion(name: Str, attributes: Attributes) -> Text {
-  claim result == deletion_of(name, attributes)
-  claim if not name.has('=') { name_in(result) == name }
+  claim result == spec_deletion(name, attributes)
+  claim if not name.has('=') { spec_line_name(result) == name }
 
   setting(name, "", expired, attributes)
 }
 
-pub fn name_of(line: Str) -> Str { line.cut('=').0 }
+pub fn line_name(line: Str) -> Str { line.cut('=').0 }
 
 // Returns the `name=content` that one of this module's headers sets, or none for a deletion.
 pub fn pair_set_by(line: [u8]) -> [u8]? {
-  claim (result is none) == is_deletion(line)
-  claim if result is some(pair) { pair == name_in(line) + "=" + content_in(line) }
+  claim (result is none) == spec_is_deletion(line)
+  claim if result is some(pair) { pair == spec_line_name(line) + "=" + spec_line_content(line) }
 
   (name, rest) = line.cut('=')
   (content, attributes) = (rest else panic("every header has a =")).cut(';')
@@ -89,7 +89,7 @@ fn protections(attributes: Attributes) -> Text {
 }
 
 // This is none for a session cookie.
-pub spec fn seconds_left(lifetime: Lifetime, now: Moment) -> Int? {
+pub spec fn spec_seconds_left(lifetime: Lifetime, now: Moment) -> Int? {
   match lifetime {
     :session => none
     :lasting(duration) => duration.seconds()
@@ -98,29 +98,33 @@ pub spec fn seconds_left(lifetime: Lifetime, now: Moment) -> Int? {
 }
 
 // Whether the cookie would expire outside the years 1970 to 9999.
-pub spec fn ends_out_of_range(lifetime: Lifetime, now: Moment) -> Bool {
-  seconds_left(lifetime, now) is some(left) and not 0 <= now.seconds() + left <= 253_402_300_799
+pub spec fn spec_ends_out_of_range(lifetime: Lifetime, now: Moment) -> Bool {
+  spec_seconds_left(lifetime, now) is some(left)
+    and not 0 <= now.seconds() + left <= 253_402_300_799
 }
 
 // Whether these are the attributes that keep a cookie for its lifetime.
-pub spec fn states_lifetime(text: [u8], lifetime: Lifetime, now: Moment) -> Bool {
-  left = seconds_left(lifetime, now) else return text.is_empty()
-  if left <= 0 or ends_out_of_range(lifetime, now) { return false }
+pub spec fn spec_states_lifetime(text: [u8], lifetime: Lifetime, now: Moment) -> Bool {
+  left = spec_seconds_left(lifetime, now) else return text.is_empty()
+  if left <= 0 or spec_ends_out_of_range(lifetime, now) { return false }
 
   date = time.format_http(Moment.from_seconds(now.seconds() + left))
   text == "; Max-Age=" + decimal(min(left, 2_147_483_647)) + "; Expires=" + date
 }
 
 // The cookie that a browser takes a header to be for.
-pub spec fn name_in(line: [u8]) -> [u8] { line.cut('=').0 }
+pub spec fn spec_line_name(line: [u8]) -> [u8] { line.cut('=').0 }
 
 // How a browser reads the rest of it.
-pub spec fn content_in(line: [u8]) -> [u8] { (line.cut('=').1 else []).cut(';').0 }
-spec fn attributes_in(line: [u8]) -> [u8] { (line.cut('=').1 else []).cut(';').1 else [] }
-pub spec fn is_deletion(line: [u8]) -> Bool { attributes_in(line).starts_with(" Max-Age=0") }
+pub spec fn spec_line_content(line: [u8]) -> [u8] { (line.cut('=').1 else []).cut(';').0 }
+spec fn spec_line_attributes(line: [u8]) -> [u8] { (line.cut('=').1 else []).cut(';').1 else [] }
+
+pub spec fn spec_is_deletion(line: [u8]) -> Bool {
+  spec_line_attributes(line).starts_with(" Max-Age=0")
+}
 
 // How every header of a cookie ends.
-pub spec fn declared(attributes: Attributes) -> [u8] {
+pub spec fn spec_declared(attributes: Attributes) -> [u8] {
   "; Path="
     + attributes.path
     + (if attributes.domain is some(domain) { "; Domain=" + domain } else { "" })
@@ -134,16 +138,21 @@ pub spec fn declared(attributes: Attributes) -> [u8] {
     + (if attributes.partitioned { "; Partitioned" } else { "" })
 }
 
-pub spec fn setting_of(name: [u8], content: [u8], lifetime: [u8], attributes: Attributes) -> [u8] {
-  name + "=" + content + lifetime + declared(attributes)
+pub spec fn spec_setting(
+  name: [u8],
+  content: [u8],
+  lifetime: [u8],
+  attributes: Attributes,
+) -> [u8] {
+  name + "=" + content + lifetime + spec_declared(attributes)
 }
 
-pub spec fn deletion_of(name: [u8], attributes: Attributes) -> [u8] {
-  name + "=; Max-Age=0; Expires=Thu, 01 Jan 1970 00:00:00 GMT" + declared(attributes)
+pub spec fn spec_deletion(name: [u8], attributes: Attributes) -> [u8] {
+  name + "=; Max-Age=0; Expires=Thu, 01 Jan 1970 00:00:00 GMT" + spec_declared(attributes)
 }
 
 pub proof fn deletion_is_read(name: [u8], attributes: Attributes) {
   require not name.has('=')
-  claim name_in(deletion_of(name, attributes)) == name
-  claim is_deletion(deletion_of(name, attributes))
+  claim spec_line_name(spec_deletion(name, attributes)) == name
+  claim spec_is_deletion(spec_deletion(name, attributes))
 }

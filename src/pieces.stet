@@ -9,7 +9,7 @@
 // from a longer value is never taken for part of a shorter one.
 
 import xxh
-import ./declaration { is_one_field }
+import ./declaration { spec_is_one_field }
 import ./encoding
 
 // The most digits that an Int has.
@@ -28,9 +28,9 @@ pub data Layout { head: Text, pieces: List<Text> }
 pub data Index { count: Int, checksum: Text } where count >= 1
 
 pub fn piece_name(name: Str, number: Int) -> Text {
-  claim result == name + suffix(number)
+  claim result == name + spec_suffix(number)
   claim result.has('=') == name.has('=')
-  claim if number >= 0 { suffix(number).size <= max_suffix_size }
+  claim if number >= 0 { spec_suffix(number).size <= max_suffix_size }
 
   "{name}.{number}"
 }
@@ -38,7 +38,7 @@ pub fn piece_name(name: Str, number: Int) -> Text {
 // Returns the piece's number, if `text` is the name of a piece of the cookie `name`.
 pub fn piece_number(name: Str, text: Str) -> Int? {
   claim every number: Int {
-    (result == number) == (number >= 1 and text == name + suffix(number))
+    (result == number) == (number >= 1 and text == name + spec_suffix(number))
   }
 
   found = try (try (try text.strip_prefix(name)).strip_prefix(".")).to_int()
@@ -46,7 +46,7 @@ pub fn piece_number(name: Str, text: Str) -> Int? {
 }
 
 pub fn is_piece_name(text: Str) -> Bool {
-  claim result == names_a_piece(text)
+  claim result == spec_is_piece_name(text)
 
   piece_number(text.cut_last('.').0, text) is not none
 }
@@ -54,9 +54,9 @@ pub fn is_piece_name(text: Str) -> Bool {
 // The declared cookie that a name belongs to: "cart" for both "cart" and "cart.1".
 pub fn owner(name: Str) -> Str {
   claim every head: Text {
-    if not names_a_piece(head) {
+    if not spec_is_piece_name(head) {
       (result == head)
-        == (name == head or any number: Int { number >= 1 and name == head + suffix(number) })
+        == (name == head or any number: Int { number >= 1 and name == head + spec_suffix(number) })
     }
   }
 
@@ -66,7 +66,7 @@ pub fn owner(name: Str) -> Str {
 // Tells the pieces of one value from a mix of two, which a browser can hold after two responses
 // overlap. It's no defense against forgery.
 pub fn checksum(encoded: [u8]) -> Text {
-  claim is_one_field(result)
+  claim spec_is_one_field(result)
 
   xxh.xxh64(encoded).hex(checksum_size)
 }
@@ -74,7 +74,7 @@ pub fn checksum(encoded: [u8]) -> Text {
 fn Index.write(self) -> Text {
   claim result.size <= 1 + max_digits + 1 + @checksum.size
   claim is_index(result) and parse_index(result) == self
-  claim if is_one_field(@checksum) { is_one_field(result) }
+  claim if spec_is_one_field(@checksum) { spec_is_one_field(result) }
 
   proof number_reads_back(@count, 0)
   text = "^{@count}^{@checksum}"
@@ -104,9 +104,9 @@ pub fn lay_out(value: Str, room: Int) -> Layout {
 
   claim encoding.encode(value)
     == if result.pieces.is_empty() { result.head } else { result.pieces.join("") }
-  claim result.carries(value)
-  claim result.pieces.is_empty() == (encoding.encoded_size(value) <= room)
-  claim result.head.size <= room and all_fit(result.pieces, room)
+  claim result.spec_carries(value)
+  claim result.pieces.is_empty() == (encoding.spec_encoded_size(value) <= room)
+  claim result.head.size <= room and spec_all_fit(result.pieces, room)
 
   encoded = encoding.encode(value)
   if encoded.size <= room { return Layout { head: encoded, pieces: [] } }
@@ -118,9 +118,9 @@ fn split(encoded: Str, room: Int) -> List<Text> {
   require room >= min_room
   proved require encoded.bytes.is_ascii()
   claim result.join("") == encoded
-  claim all_fit(result, room)
-  claim if is_one_field(encoded) {
-    every piece in result { is_one_field(piece) }
+  claim spec_all_fit(result, room)
+  claim if spec_is_one_field(encoded) {
+    every piece in result { spec_is_one_field(piece) }
   }
 
   var pieces = List<Text>(), rest = encoded
@@ -137,35 +137,38 @@ fn split(encoded: Str, room: Int) -> List<Text> {
   pieces
 }
 
-pub spec fn suffix(number: Int) -> [u8] { "." + signed_decimal(number) }
+pub spec fn spec_suffix(number: Int) -> [u8] { "." + signed_decimal(number) }
 
 // Whether the value is in the head, or else in pieces that the head is the index of. None of them
 // can start an attribute or a header.
-pub spec fn Layout.carries(self, value: Str) -> Bool {
-  if not is_one_field(@head) or any piece in @pieces { not is_one_field(piece) } { return false }
-  if @pieces.is_empty() { return encoding.encodes(@head, value) }
+pub spec fn Layout.spec_carries(self, value: Str) -> Bool {
+  if not spec_is_one_field(@head) or any piece in @pieces { not spec_is_one_field(piece) } {
+    return false
+  }
+
+  if @pieces.is_empty() { return encoding.spec_encodes(@head, value) }
 
   parse_index(@head) is some(index) and index.count == @pieces.size and any encoded: Text {
     encoded == @pieces.join("")
-      and encoding.encodes(encoded, value)
+      and encoding.spec_encodes(encoded, value)
       and index.checksum == checksum(encoded)
   }
 }
 
-pub spec fn names_a_piece(text: [u8]) -> Bool {
-  any name: Text, number: Int { number >= 1 and text == name + suffix(number) }
+pub spec fn spec_is_piece_name(text: [u8]) -> Bool {
+  any name: Text, number: Int { number >= 1 and text == name + spec_suffix(number) }
 }
 
 pub proof fn is_no_piece(text: Text, name: Text, number: Int) {
-  require not names_a_piece(text), 1 <= number <= Int.max_value()
-  claim text != name + suffix(number)
+  require not spec_is_piece_name(text), 1 <= number <= Int.max_value()
+  claim text != name + spec_suffix(number)
 }
 
-spec fn all_fit(pieces: [Text], room: Int) -> Bool {
-  every at, piece in pieces { suffix(at + 1).size + piece.size <= room }
+spec fn spec_all_fit(pieces: [Text], room: Int) -> Bool {
+  every at, piece in pieces { spec_suffix(at + 1).size + piece.size <= room }
 }
 
-pub spec fn all_differ(numbers: [Int]) -> Bool {
+pub spec fn spec_all_differ(numbers: [Int]) -> Bool {
   every at in 0..numbers.size {
     every earlier in 0..at { numbers[earlier] != numbers[at] }
   }

@@ -42,7 +42,7 @@ fn Shortest.including(self, footprint: Size) -> Shortest {
 }
 
 // The bytes that a part takes in a Cookie header, with a separator. Unlike sizes, these add up.
-pub fn footprint_of(part: [u8]) -> Size {
+pub fn part_footprint(part: [u8]) -> Size {
   if part.is_empty() { 0 } else { part.size + separator_size }
 }
 
@@ -54,13 +54,13 @@ pub fn header_size(footprint: i128) -> i128 { max(footprint, separator_size) - s
 pub fn Incoming.parse(header: [u8], repeats: Repeats = :report) -> Incoming {
   // No cookie is overlooked, and none is made up.
   claim every name: Text {
-    sums_up(result.sent.get(name)?.held, contents_in(header.parts(';'), name), repeats)
+    spec_sums_up(result.sent.get(name)?.held, spec_contents(header.parts(';'), name), repeats)
   }
 
   // Every part is measured, whatever it holds.
-  claim result.footprint == header.parts(';').sum(part => footprint_in(part))
+  claim result.footprint == header.parts(';').sum(part => spec_part_footprint(part))
   claim every name: Text {
-    are_shortest(result.shortest(name), footprints_in(header.parts(';'), name))
+    spec_are_shortest(result.spec_shortest(name), spec_footprints(header.parts(';'), name))
   }
 
   var sent = Map<Text, Sent>(), total = 0
@@ -68,18 +68,18 @@ pub fn Incoming.parse(header: [u8], repeats: Repeats = :report) -> Incoming {
   for pair in header.split(';') {
     invariant done + _rest.remaining() == header.parts(';')
     invariant every other: Text {
-      sums_up(sent.get(other)?.held, contents_in(done, other), repeats)
+      spec_sums_up(sent.get(other)?.held, spec_contents(done, other), repeats)
     }
 
-    invariant total == done.sum(part => footprint_in(part))
+    invariant total == done.sum(part => spec_part_footprint(part))
     invariant every other: Text {
-      are_shortest(sent.get(other)?.shortest else Shortest {}, footprints_in(done, other))
+      spec_are_shortest(sent.get(other)?.shortest else Shortest {}, spec_footprints(done, other))
     }
 
     invariant every _, entry in sent { entry.shortest.first > 0 }
 
     spec done = done + [pair]
-    footprint = footprint_of(pair.trim())
+    footprint = part_footprint(pair.trim())
     total += footprint
 
     // A cookie with no name, or one that isn't text, can't be one that was declared.
@@ -92,7 +92,7 @@ pub fn Incoming.parse(header: [u8], repeats: Repeats = :report) -> Incoming {
       if repeats is :report and earlier.held != held { earlier.held = :ambiguous }
       proof adding_keeps_shortest(
         earlier.shortest,
-        footprints_in(done[..done.size - 1], name),
+        spec_footprints(done[..done.size - 1], name),
         footprint,
       )
       earlier.shortest = earlier.shortest.including(footprint)
@@ -108,12 +108,13 @@ pub fn Incoming.parse(header: [u8], repeats: Repeats = :report) -> Incoming {
 pub fn Incoming.read(self, cookie: Cookie) -> Reading {
   // A missing piece or index is never overlooked.
   claim (result is :absent)
-    == (not @has(cookie.name) and every number: Int { not @has_piece(cookie.name, number) })
+    == (not @spec_has(cookie.name)
+      and every number: Int { not @spec_has_piece(cookie.name, number) })
 
-  claim if not @has(cookie.name) { result is :absent | :incomplete(0) }
+  claim if not @spec_has(cookie.name) { result is :absent | :incomplete(0) }
   claim if @sent.get(cookie.name)?.held is some(:content(head))
       and pieces.parse_index(head) is some(index) {
-    if not @has_pieces(cookie.name, index.count) { result is :incomplete(_) }
+    if not @spec_has_pieces(cookie.name, index.count) { result is :incomplete(_) }
   }
 
   // A value is the whole of its head, or else the whole of the pieces that match its index.
@@ -121,7 +122,7 @@ pub fn Incoming.read(self, cookie: Cookie) -> Reading {
     @sent.get(cookie.name)?.held is some(:content(head))
       and if head.starts_with("^") {
         pieces.parse_index(head) is some(index) and any encoded: List<u8> {
-          @joined(cookie.name, index.count) == some(encoded)
+          @spec_joined(cookie.name, index.count) == some(encoded)
             and pieces.checksum(encoded) == index.checksum
             and encoded.percent_decoded(false) == some(value.bytes)
         }
@@ -143,10 +144,10 @@ pub fn Incoming.read(self, cookie: Cookie) -> Reading {
 // The count comes from the client, and may be huge. This stops at the first piece that wasn't sent.
 fn Incoming.reassemble(self, name: Str, index: Index) -> Reading {
   claim every parts: List<Text> {
-    if parts.size == index.count and @holds_pieces(name, parts) {
+    if parts.size == index.count and @spec_holds_pieces(name, parts) {
       every value: Text, whole: Text {
         if parts.join("") == whole
-            and encoding.encodes(whole, value)
+            and encoding.spec_encodes(whole, value)
             and index.checksum == pieces.checksum(whole) {
           result == :complete(value)
         }
@@ -155,15 +156,15 @@ fn Incoming.reassemble(self, name: Str, index: Index) -> Reading {
   }
 
   claim result is not :absent
-  claim if not @has_pieces(name, index.count) { result is :incomplete(_) }
+  claim if not @spec_has_pieces(name, index.count) { result is :incomplete(_) }
 
   claim if result is :incomplete(number) {
-    1 <= number <= index.count and not @has_piece(name, number)
+    1 <= number <= index.count and not @spec_has_piece(name, number)
   }
 
   claim if result is :complete(value) {
     any joined: List<u8> {
-      @joined(name, index.count) == some(joined)
+      @spec_joined(name, index.count) == some(joined)
         and pieces.checksum(joined) == index.checksum
         and joined.percent_decoded(false) == some(value.bytes)
     }
@@ -171,9 +172,9 @@ fn Incoming.reassemble(self, name: Str, index: Index) -> Reading {
 
   var encoded = List<u8>(), is_ambiguous = false
   for at in 0..index.count {
-    invariant is_ambiguous or @joined(name, at) == some(encoded)
+    invariant is_ambiguous or @spec_joined(name, at) == some(encoded)
     invariant every parts: List<Text> {
-      if parts.size == index.count and @holds_pieces(name, parts) {
+      if parts.size == index.count and @spec_holds_pieces(name, parts) {
         encoded == parts[..at].join("") and not is_ambiguous
       }
     }
@@ -192,12 +193,12 @@ fn Incoming.reassemble(self, name: Str, index: Index) -> Reading {
 
 // Returns the numbers of the pieces that were sent for this name, in the order that they came.
 internal fn Incoming.piece_numbers(self, name: Str) -> List<Int> {
-  claim every number: Int { result.has(number) == @has_piece(name, number) }
-  claim pieces.all_differ(result)
+  claim every number: Int { result.has(number) == @spec_has_piece(name, number) }
+  claim pieces.spec_all_differ(result)
 
   var numbers = List<Int>()
   for sent_name, _ in @sent {
-    invariant every number in numbers { not _rest.has(name + pieces.suffix(number)) }
+    invariant every number in numbers { not _rest.has(name + pieces.spec_suffix(number)) }
 
     if pieces.piece_number(name, sent_name) is some(number) { numbers.push(number) }
   }
@@ -209,14 +210,14 @@ internal fn Incoming.piece_numbers(self, name: Str) -> List<Int> {
 // count, so one over 255, which is more cookies than browsers keep for a site, counts as no index.
 internal fn Incoming.listed_count(self, name: Str) -> u8? {
   claim every number: Int {
-    @lists_piece(name, number) == (result is some(count) and 1 <= number <= count)
+    @spec_lists_piece(name, number) == (result is some(count) and 1 <= number <= count)
   }
 
   some(:content(head)) = @sent.get(name)?.held else return none
   u8.of((try pieces.parse_index(head)).count)
 }
 
-internal fn Incoming.least_footprints(self, name: Str) -> Shortest {
+internal fn Incoming.shortest(self, name: Str) -> Shortest {
   @sent.get(name)?.shortest else Shortest {}
 }
 
@@ -226,47 +227,55 @@ fn decoded(encoded: [u8]) -> Reading {
 
 // If a value's head and pieces come back, so does the value, whatever else was sent.
 pub proof fn read_undoes_lay_out(incoming: Incoming, cookie: Cookie, value: Text, layout: Layout) {
-  require layout.carries(value)
-  require incoming.holds(cookie.name, layout.head)
-  require incoming.holds_pieces(cookie.name, layout.pieces)
+  require layout.spec_carries(value)
+  require incoming.spec_holds(cookie.name, layout.head)
+  require incoming.spec_holds_pieces(cookie.name, layout.pieces)
   claim incoming.read(cookie) == :complete(value)
 }
 
 // The contents of the `name=content` pairs that have this name, in order.
-pub spec fn contents_in(pairs: [[u8]], name: [u8]) -> [[u8]] {
+pub spec fn spec_contents(pairs: [[u8]], name: [u8]) -> [[u8]] {
   last = pairs.last() else return []
   (before, after) = last.cut('=')
-  earlier = contents_in(pairs[..pairs.size - 1], name)
-  if spells(before, name) and after is some(content) { earlier + [content.trim()] } else { earlier }
+  earlier = spec_contents(pairs[..pairs.size - 1], name)
+  if spec_spells(before, name) and after is some(content) {
+    earlier + [content.trim()]
+  } else {
+    earlier
+  }
 }
 
 // The claims don't share the code's set, so that a slip in one shows.
 const space_and_tab = ascii_set(" \t")
 
 // Whether the text is exactly this name, apart from spaces and tabs around it.
-spec fn spells(text: [u8], name: [u8]) -> Bool { text.trim_chars(space_and_tab) == name }
+spec fn spec_spells(text: [u8], name: [u8]) -> Bool { text.trim_chars(space_and_tab) == name }
 
-spec fn footprint_in(part: [u8]) -> Int {
+spec fn spec_part_footprint(part: [u8]) -> Int {
   if part.trim().is_empty() { 0 } else { (part.trim() + "; ").size }
 }
 
 // The footprints of the `name=content` pairs that have this name.
-spec fn footprints_in(pairs: [[u8]], name: [u8]) -> [Int] {
+spec fn spec_footprints(pairs: [[u8]], name: [u8]) -> [Int] {
   claim every footprint in result { footprint > 0 }
 
   last = pairs.last() else return []
   (before, after) = last.cut('=')
-  earlier = footprints_in(pairs[..pairs.size - 1], name)
-  if not spells(before, name) or after is none { earlier } else { earlier + [footprint_in(last)] }
+  earlier = spec_footprints(pairs[..pairs.size - 1], name)
+  if not spec_spells(before, name) or after is none {
+    earlier
+  } else {
+    earlier + [spec_part_footprint(last)]
+  }
 }
 
-spec fn are_shortest(shortest: Shortest, footprints: [Int]) -> Bool {
+spec fn spec_are_shortest(shortest: Shortest, footprints: [Int]) -> Bool {
   opaque
-  has_rank(shortest.first, 0, footprints) and has_rank(shortest.second, 1, footprints)
+  spec_has_rank(shortest.first, 0, footprints) and spec_has_rank(shortest.second, 1, footprints)
 }
 
 // Whether sorting the footprints would put this one at index `rank`. Past their end it's 0.
-spec fn has_rank(footprint: Int, rank: Int, footprints: [Int]) -> Bool {
+spec fn spec_has_rank(footprint: Int, rank: Int, footprints: [Int]) -> Bool {
   if rank >= footprints.size { return footprint == 0 }
   footprints.count(other => other < footprint)
     <= rank
@@ -274,9 +283,9 @@ spec fn has_rank(footprint: Int, rank: Int, footprints: [Int]) -> Bool {
 }
 
 proof fn adding_keeps_shortest(shortest: Shortest, footprints: [Int], added: Size) {
-  require are_shortest(shortest, footprints), shortest.first > 0
+  require spec_are_shortest(shortest, footprints), shortest.first > 0
   require every footprint in footprints { footprint > 0 }
-  claim are_shortest(shortest.including(added), footprints + [added])
+  claim spec_are_shortest(shortest.including(added), footprints + [added])
 
   Shortest { first, second } = shortest
   counts_rise(footprints, first, second)
@@ -293,11 +302,11 @@ proof fn counts_rise(footprints: [Int], low: Int, high: Int) {
   }
 }
 
-internal spec fn Incoming.shortest(self, name: [u8]) -> Shortest {
+internal spec fn Incoming.spec_shortest(self, name: [u8]) -> Shortest {
   @sent.get(name)?.shortest else Shortest {}
 }
 
-spec fn sums_up(sent: Held?, contents: [[u8]], repeats: Repeats) -> Bool {
+spec fn spec_sums_up(sent: Held?, contents: [[u8]], repeats: Repeats) -> Bool {
   first = contents.first() else return sent is none
   if repeats is :report and any other in contents { other != first } {
     sent is some(:ambiguous)
@@ -306,42 +315,42 @@ spec fn sums_up(sent: Held?, contents: [[u8]], repeats: Repeats) -> Bool {
   }
 }
 
-pub spec fn Incoming.holds(self, name: [u8], expected: Str) -> Bool {
+pub spec fn Incoming.spec_holds(self, name: [u8], expected: Str) -> Bool {
   any sent_name, sent in @sent {
     sent_name == name and sent.held is :content(content) and content == expected
   }
 }
 
 // What was sent under this name. It's none if nothing was, or if that's ambiguous.
-spec fn Incoming.content(self, name: [u8]) -> [u8]? {
+spec fn Incoming.spec_content(self, name: [u8]) -> [u8]? {
   if @sent.get(name)?.held is some(:content(content)) { content } else { none }
 }
 
 // The first `count` pieces, end to end. It's none unless they all have a content.
-spec fn Incoming.joined(self, name: Str, count: Int) -> [u8]? {
+spec fn Incoming.spec_joined(self, name: Str, count: Int) -> [u8]? {
   if count <= 0 { return some([]) }
-  (try @joined(name, count - 1)) + (try @content(name + pieces.suffix(count)))
+  (try @spec_joined(name, count - 1)) + (try @spec_content(name + pieces.spec_suffix(count)))
 }
 
-pub spec fn Incoming.holds_pieces(self, name: Str, parts: [Text]) -> Bool {
-  every at, part in parts { @holds(name + pieces.suffix(at + 1), part) }
+pub spec fn Incoming.spec_holds_pieces(self, name: Str, parts: [Text]) -> Bool {
+  every at, part in parts { @spec_holds(name + pieces.spec_suffix(at + 1), part) }
 }
 
-pub spec fn Incoming.has(self, name: [u8]) -> Bool {
+pub spec fn Incoming.spec_has(self, name: [u8]) -> Bool {
   any sent_name, _ in @sent { sent_name == name }
 }
 
-pub spec fn Incoming.has_piece(self, name: Str, number: Int) -> Bool {
-  number >= 1 and @has(name + pieces.suffix(number))
+pub spec fn Incoming.spec_has_piece(self, name: Str, number: Int) -> Bool {
+  number >= 1 and @spec_has(name + pieces.spec_suffix(number))
 }
 
 // Whether an index was sent that lists this piece, and no more pieces than a browser could hold.
-pub spec fn Incoming.lists_piece(self, name: Str, number: Int) -> Bool {
+pub spec fn Incoming.spec_lists_piece(self, name: Str, number: Int) -> Bool {
   @sent.get(name)?.held is some(:content(head))
     and pieces.parse_index(head) is some(index)
     and 1 <= number <= index.count <= 255
 }
 
-spec fn Incoming.has_pieces(self, name: Str, count: Int) -> Bool {
-  every number in 1..=count { @has_piece(name, number) }
+spec fn Incoming.spec_has_pieces(self, name: Str, count: Int) -> Bool {
+  every number in 1..=count { @spec_has_piece(name, number) }
 }

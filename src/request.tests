@@ -68,8 +68,8 @@ test "a request's size counts every part that isn't empty, and two bytes between
 test "the shortest pair of a name is found wherever it comes" {
   header = each("a=1; a=4444", "a=4444; a=1; a=22", "a = 1;  a=1 ", "a; A=; a=1")
   incoming = Incoming.parse(header, each(Repeats.all))
-  expect incoming.least_footprints("a").first == "a=1; ".size
-  expect incoming.least_footprints("b") == Shortest { first: 0, second: 0 }
+  expect incoming.shortest("a").first == "a=1; ".size
+  expect incoming.shortest("b") == Shortest { first: 0, second: 0 }
 }
 
 test "the two shortest pairs are those that sorting would find" (
@@ -78,7 +78,7 @@ test "the two shortest pairs are those that sorting would find" (
 ) {
   pairs = sizes.map(size => "a={"x".repeat(size % 5)}")
   sorted = pairs.map(pair => "{pair}; ".size).sorted()
-  expect Incoming.parse(pairs.join("; a; b=; "), repeats).least_footprints("a")
+  expect Incoming.parse(pairs.join("; a; b=; "), repeats).shortest("a")
     == Shortest { first: sorted.get(0) else 0, second: sorted.get(1) else 0 }
 }
 

@@ -237,7 +237,7 @@ fn set(cookie: Cookie, value: Str, lifetime: Str, incoming: Incoming, limit: Int
   // The head and each piece are set, and the remaining headers delete the pieces after those.
   claim if succeeds {
     any laid_out: Layout {
-      laid_out.carries(value)
+      laid_out.spec_carries(value)
         and laid_out.pieces.size == result.piece_count
         and rules.is_within_max_pieces(cookie, result.piece_count)
         and rules.begins_by_writing(result.lines, cookie, laid_out, lifetime)
@@ -314,7 +314,7 @@ fn stale_numbers(cookie: Cookie, incoming: Incoming, kept: Size) -> List<Int> {
     result.has(number) == (number > kept and rules.may_hold(cookie, incoming, number))
   }
 
-  claim pieces.all_differ(result)
+  claim pieces.spec_all_differ(result)
 
   listed = incoming.listed_count(cookie.name) else 0
   presumed = Int(max(listed, cookie.attributes.max_pieces else 0))

@@ -13,7 +13,9 @@ pub spec fn all_fit(lines: [Text], limit: Int) -> Bool {
 
 pub spec fn names_differ(lines: [Text]) -> Bool {
   every at in 0..lines.size {
-    every earlier in 0..at { header.name_in(lines[earlier]) != header.name_in(lines[at]) }
+    every earlier in 0..at {
+      header.spec_line_name(lines[earlier]) != header.spec_line_name(lines[at])
+    }
   }
 }
 
@@ -21,7 +23,7 @@ pub spec fn names_differ(lines: [Text]) -> Bool {
 pub spec fn only_moves_repeat(lines: [Text], changes: [Change]) -> Bool {
   every at in 0..lines.size {
     every earlier in 0..at {
-      header.name_in(lines[earlier]) != header.name_in(lines[at])
+      header.spec_line_name(lines[earlier]) != header.spec_line_name(lines[at])
         or any change in changes { is_move(lines[earlier], lines[at], change.cookie()) }
     }
   }
@@ -48,20 +50,20 @@ pub spec fn is_last(changes: [Change], at: Int) -> Bool {
 
 // Whether the header names this cookie or one of its pieces.
 pub spec fn belongs_to(line: Str, cookie: Cookie) -> Bool {
-  header.name_in(line) == cookie.name
+  header.spec_line_name(line) == cookie.name
     or any number: Int { number >= 1 and names_piece(line, cookie, number) }
 }
 
 // Whether it also has the declared scope and protections.
 pub spec fn is_for(line: Str, cookie: Cookie) -> Bool {
-  belongs_to(line, cookie) and line.ends_with(header.declared(cookie.attributes))
+  belongs_to(line, cookie) and line.ends_with(header.spec_declared(cookie.attributes))
 }
 
 // Whether the header deletes the cookie or a piece under a former path, which isn't its path.
 pub spec fn deletes_former(line: Str, cookie: Cookie) -> Bool {
   belongs_to(line, cookie)
     and cookie.former() is some(former)
-    and line == header.deletion_of(header.name_in(line), former.attributes)
+    and line == header.spec_deletion(header.spec_line_name(line), former.attributes)
 }
 
 pub spec fn is_in_scope(line: Str, cookie: Cookie) -> Bool {
@@ -73,11 +75,11 @@ pub spec fn is_in_scope(line: Str, cookie: Cookie) -> Bool {
 pub spec fn is_at_risk(lines: [Text], at: Int, cookie: Cookie) -> Bool {
   former = cookie.former() else return false
   line = lines.get(at) else return false
-  deletion = header.deletion_of(header.name_in(line), former.attributes)
+  deletion = header.spec_deletion(header.spec_line_name(line), former.attributes)
   is_undone = may_be_confused(cookie.attributes.path, former.attributes.path)
     and any later in at + 1..lines.size { lines[later] == deletion }
 
-  not header.is_deletion(line) and (is_undone or not lines.has(deletion))
+  not header.spec_is_deletion(line) and (is_undone or not lines.has(deletion))
 }
 
 // Whether these are one path to a client that ignores their case and a last slash.
@@ -97,13 +99,13 @@ pub proof fn has_one_owner(line: Str, a: Cookie, b: Cookie) {
   claim a.name == b.name
 
   prove every n: Int {
-    if n >= 1 { a.name != b.name + pieces.suffix(n) }
+    if n >= 1 { a.name != b.name + pieces.spec_suffix(n) }
   } by {
     pieces.is_no_piece(a.name, b.name, n)
   }
 
   prove every n: Int {
-    if n >= 1 { b.name != a.name + pieces.suffix(n) }
+    if n >= 1 { b.name != a.name + pieces.spec_suffix(n) }
   } by {
     pieces.is_no_piece(b.name, a.name, n)
   }
@@ -154,10 +156,10 @@ pub spec fn sets(
   count: Size,
 ) -> Bool {
   any layout: Layout, lifetime: Text {
-    layout.carries(value)
+    layout.spec_carries(value)
       and layout.pieces.size == count
       and is_within_max_pieces(cookie, count)
-      and header.states_lifetime(lifetime, cookie.attributes.lifetime, now)
+      and header.spec_states_lifetime(lifetime, cookie.attributes.lifetime, now)
       and begins_by_writing(lines, cookie, layout, lifetime)
       and deletes_the_rest(lines[count + 1..], cookie, incoming, count)
   }
@@ -170,7 +172,7 @@ pub spec fn begins_by_writing(
   lifetime: Str,
 ) -> Bool {
   lines.size > layout.pieces.size
-    and lines[0] == header.setting_of(cookie.name, layout.head, lifetime, cookie.attributes)
+    and lines[0] == header.spec_setting(cookie.name, layout.head, lifetime, cookie.attributes)
     and every number in 1..=layout.pieces.size {
       writes_piece(lines[number], cookie, number, layout.pieces[number - 1], lifetime)
     }
@@ -183,21 +185,26 @@ pub spec fn writes_piece(
   piece: Str,
   lifetime: Str,
 ) -> Bool {
-  line == header.setting_of(cookie.name + pieces.suffix(number), piece, lifetime, cookie.attributes)
+  line == header.spec_setting(
+    cookie.name + pieces.spec_suffix(number),
+    piece,
+    lifetime,
+    cookie.attributes,
+  )
 }
 
 // The name is deleted, then its first `count` pieces in order, and then later pieces.
 pub spec fn clears(lines: [Text], cookie: Cookie, incoming: Incoming, count: Size) -> Bool {
   lines.size > count
-    and lines[0] == header.deletion_of(cookie.name, cookie.attributes)
+    and lines[0] == header.spec_deletion(cookie.name, cookie.attributes)
     and (every number in 1..=count { deletes_piece(lines[number], cookie, number) })
     and deletes_the_rest(lines[count + 1..], cookie, incoming, count)
 }
 
 // Whether the request or the declaration gives reason to think that the browser has this piece.
 pub spec fn may_hold(cookie: Cookie, incoming: Incoming, number: Int) -> Bool {
-  incoming.has_piece(cookie.name, number)
-    or incoming.lists_piece(cookie.name, number)
+  incoming.spec_has_piece(cookie.name, number)
+    or incoming.spec_lists_piece(cookie.name, number)
     or (cookie.attributes.max_pieces is some(most) and number <= most)
 }
 
@@ -217,11 +224,11 @@ pub spec fn deletes_the_rest(lines: [Text], cookie: Cookie, incoming: Incoming, 
 }
 
 pub spec fn deletes_piece(line: Str, cookie: Cookie, number: Int) -> Bool {
-  line == header.deletion_of(cookie.name + pieces.suffix(number), cookie.attributes)
+  line == header.spec_deletion(cookie.name + pieces.spec_suffix(number), cookie.attributes)
 }
 
 pub spec fn names_piece(line: Str, cookie: Cookie, number: Int) -> Bool {
-  header.name_in(line) == cookie.name + pieces.suffix(number)
+  header.spec_line_name(line) == cookie.name + pieces.spec_suffix(number)
 }
 
 pub spec fn is_within_max_pieces(cookie: Cookie, count: Int) -> Bool {
@@ -273,7 +280,8 @@ pub spec fn prevents(error: ChangeError, change: Change, now: Moment, limit: Int
 
   error.name == cookie.name and match error.reason {
     :conflicting_declarations | :over_budget(_) => false
-    :expiry_out_of_range => is_kept and header.ends_out_of_range(cookie.attributes.lifetime, now)
+    :expiry_out_of_range =>
+      is_kept and header.spec_ends_out_of_range(cookie.attributes.lifetime, now)
     :limit_too_small(needed) => lacks_room(cookie, limit, needed)
       or (cookie.former() is some(former) and lacks_room(former, limit, needed))
     :too_many_pieces(needed) =>
@@ -284,16 +292,16 @@ pub spec fn prevents(error: ChangeError, change: Change, now: Moment, limit: Int
 // Whether one header with the whole value would be over the limit.
 spec fn must_split(change: Change, now: Moment, limit: Int) -> Bool {
   change is :set(cookie, value) and any lifetime: Text {
-    header.states_lifetime(lifetime, cookie.attributes.lifetime, now)
-      and header.setting_of(cookie.name, "", lifetime, cookie.attributes).size
-          + encoding.encoded_size(value)
+    header.spec_states_lifetime(lifetime, cookie.attributes.lifetime, now)
+      and header.spec_setting(cookie.name, "", lifetime, cookie.attributes).size
+          + encoding.spec_encoded_size(value)
         > limit
   }
 }
 
 // A lifetime and an index never need more than 100 bytes.
 pub spec fn lacks_room(cookie: Cookie, limit: Int, needed: Int) -> Bool {
-  limit < needed <= cookie.name.size + header.declared(cookie.attributes).size + 100
+  limit < needed <= cookie.name.size + header.spec_declared(cookie.attributes).size + 100
 }
 
 // Adding one cookie's headers changes no other cookie's.
@@ -342,7 +350,7 @@ pub proof fn includes_former_clear(
 
 pub proof fn clears_are_deletions(lines: [Text], cookie: Cookie, incoming: Incoming, count: Size) {
   require clears(lines, cookie, incoming, count)
-  claim every line in lines { header.is_deletion(line) }
+  claim every line in lines { header.spec_is_deletion(line) }
 
   header.deletion_is_read(cookie.name, cookie.attributes)
 }
@@ -393,14 +401,14 @@ proof fn move_is_safe(
   sets_each_name_once(current, count, change, incoming, now)
   confused_paths_look_alike(cookie.attributes.path, former.attributes.path)
   prove every at, line in current {
-    if not header.is_deletion(line) {
-      deletions[at] == header.deletion_of(header.name_in(line), former.attributes)
+    if not header.spec_is_deletion(line) {
+      deletions[at] == header.spec_deletion(header.spec_line_name(line), former.attributes)
     }
   }
 
   prove every line in current {
-    header.name_in(header.deletion_of(header.name_in(line), former.attributes))
-      == header.name_in(line)
+    header.spec_line_name(header.spec_deletion(header.spec_line_name(line), former.attributes))
+      == header.spec_line_name(line)
   }
 }
 
@@ -417,15 +425,15 @@ proof fn sets_each_name_once(
   require sets_or_clears(lines, change, incoming, now, count)
 
   claim every at, line in lines {
-    if not header.is_deletion(line) {
+    if not header.spec_is_deletion(line) {
       at <= count
         and (if at == 0 {
-          header.name_in(line) == cookie.name
+          header.spec_line_name(line) == cookie.name
         } else {
           names_piece(line, cookie, at)
         })
         and every later in at + 1..lines.size {
-          header.name_in(lines[later]) != header.name_in(line)
+          header.spec_line_name(lines[later]) != header.spec_line_name(line)
         }
     }
   }
@@ -433,13 +441,13 @@ proof fn sets_each_name_once(
   header.deletion_is_read(cookie.name, cookie.attributes)
   prove every number: Int, line: Text {
     if deletes_piece(line, cookie, number) {
-      header.is_deletion(line) and names_piece(line, cookie, number)
+      header.spec_is_deletion(line) and names_piece(line, cookie, number)
     }
   } by {
-    header.deletion_is_read(cookie.name + pieces.suffix(number), cookie.attributes)
+    header.deletion_is_read(cookie.name + pieces.spec_suffix(number), cookie.attributes)
   }
 
-  prove lines.size > count and header.name_in(lines[0]) == cookie.name
+  prove lines.size > count and header.spec_line_name(lines[0]) == cookie.name
   prove every at in 1..=count { names_piece(lines[at], cookie, at) }
   prove every at in count + 1..lines.size {
     any number: Int { number > count and deletes_piece(lines[at], cookie, number) }
