@@ -140,15 +140,12 @@ fn contradiction(name: Str, attributes: Attributes) -> DeclarationError? {
   }
 
   if is_http and not attributes.http_only { return :prefix_needs_http_only }
-  if is_host and (attributes.path != "/" or attributes.domain is not none) {
-    return :prefix_needs_host_scope
-  }
-
-  if is_host and attributes.former_path is some(path) and path != "/" {
-    return :prefix_needs_host_scope
-  }
-
+  if is_host and not is_for_one_whole_host(attributes) { return :prefix_needs_host_scope }
   none
+}
+
+fn is_for_one_whole_host(attributes: Attributes) -> Bool {
+  attributes.domain is none and attributes.path == "/" and (attributes.former_path else "/") == "/"
 }
 
 // What browsers ask of a cookie's attributes before they store it.

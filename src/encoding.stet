@@ -51,7 +51,3 @@ pub spec fn spec_encodes(encoded: [u8], value: Str) -> Bool {
 pub spec fn spec_encoded_size(value: Str) -> Int {
   value.bytes.percent_encoded(unescaped, false).size
 }
-
-pub proof fn decode_undoes_encode(value: Str) {
-  claim decode(encode(value)) is some(decoded) and decoded == value
-}

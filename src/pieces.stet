@@ -94,17 +94,12 @@ pub fn parse_index(head: [u8]) -> Index? {
 // `room` is how many bytes the head may hold. A piece has to fit its name's suffix in that too.
 pub fn lay_out(value: Str, room: Int) -> Layout {
   require room >= min_room
-  claim if result.pieces.is_empty() {
-    not is_index(result.head)
-  } else {
-    parse_index(result.head) is some(index)
-      and index.count == result.pieces.size
-      and index.checksum == checksum(encoding.encode(value))
-  }
+  claim result.spec_carries(value)
 
+  // Any encoding would carry the value, and this is the one that's used.
   claim encoding.encode(value)
     == if result.pieces.is_empty() { result.head } else { result.pieces.join("") }
-  claim result.spec_carries(value)
+
   claim result.pieces.is_empty() == (encoding.spec_encoded_size(value) <= room)
   claim result.head.size <= room and spec_all_fit(result.pieces, room)
 

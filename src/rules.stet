@@ -299,9 +299,16 @@ spec fn must_split(change: Change, now: Moment, limit: Int) -> Bool {
   }
 }
 
-// A lifetime and an index never need more than 100 bytes.
+// The most that a limit has to leave beyond a cookie's name, scope and protections. README.md
+// promises this figure, so it isn't worked out from the code's.
+const max_margin = 100
+
+// That leaves room for an =, the largest index and the longest lifetime.
+claim "=".size + pieces.min_room + header.max_lifetime_size <= max_margin
+
+// Whether the limit is under the size that's asked for, and that size is no more than it may be.
 pub spec fn lacks_room(cookie: Cookie, limit: Int, needed: Int) -> Bool {
-  limit < needed <= cookie.name.size + header.spec_declared(cookie.attributes).size + 100
+  limit < needed <= cookie.name.size + header.spec_declared(cookie.attributes).size + max_margin
 }
 
 // Adding one cookie's headers changes no other cookie's.
