@@ -275,32 +275,34 @@ fn set(cookie: Cookie, value: Str, lifetime: Str, incoming: Incoming, limit: Int
   Written { lines: all + deletions, piece_count: layout.pieces.size }
 }
 
-// Deletes the name, its first `count` pieces, and any higher ones that the browser may hold.
-fn clear(cookie: Cookie, incoming: Incoming, limit: Int, count: Size) -> List<Text> {
+// Deletes the name, its first `piece_count` pieces, and any higher ones that the browser may hold.
+fn clear(cookie: Cookie, incoming: Incoming, limit: Int, piece_count: Size) -> List<Text> {
   claim if succeeds {
     every line in result { rules.is_for(line, cookie) }
   }
 
-  claim if succeeds { rules.clears(result, cookie, incoming, count) }
+  claim if succeeds { rules.clears(result, cookie, incoming, piece_count) }
   claim if succeeds { rules.names_differ(result) }
   claim if succeeds { rules.all_fit(result, limit) }
 
   check_limit(cookie, "", limit)
   [header.deletion(cookie.name, cookie.attributes)]
-    + List.filled_by(count, at => delete_piece(cookie, at + 1))
-    + delete_pieces(cookie, incoming, count)
+    + List.filled_by(piece_count, at => delete_piece(cookie, at + 1))
+    + delete_pieces(cookie, incoming, piece_count)
 }
 
-// Deletes the pieces that come after the first `kept`.
-fn delete_pieces(cookie: Cookie, incoming: Incoming, kept: Size) -> List<Text> {
+// Deletes the pieces that come after the first `piece_count`.
+fn delete_pieces(cookie: Cookie, incoming: Incoming, piece_count: Size) -> List<Text> {
   claim every line in result { rules.is_for(line, cookie) }
-  claim rules.deletes_the_rest(result, cookie, incoming, kept)
+  claim rules.deletes_the_rest(result, cookie, incoming, piece_count)
   claim rules.names_differ(result)
   claim every line in result {
-    any number: Int { number > kept and rules.names_piece(line, cookie, number) }
+    any number: Int {
+      number > piece_count and rules.names_piece(line, cookie, number)
+    }
   }
 
-  stale_numbers(cookie, incoming, kept).map(number => delete_piece(cookie, number))
+  stale_numbers(cookie, incoming, piece_count).map(number => delete_piece(cookie, number))
 }
 
 fn delete_piece(cookie: Cookie, number: Int) -> Text {
@@ -309,18 +311,18 @@ fn delete_piece(cookie: Cookie, number: Int) -> Text {
 
 // The browser may hold any piece up to max_pieces or the count in its index, whether it sent it or
 // not. It may also have sent higher ones, which are left from an earlier value.
-fn stale_numbers(cookie: Cookie, incoming: Incoming, kept: Size) -> List<Int> {
+fn stale_numbers(cookie: Cookie, incoming: Incoming, piece_count: Size) -> List<Int> {
   claim every number: Int {
-    result.has(number) == (number > kept and rules.may_hold(cookie, incoming, number))
+    result.has(number) == (number > piece_count and rules.may_hold(cookie, incoming, number))
   }
 
   claim pieces.spec_all_differ(result)
 
   listed = incoming.listed_count(cookie.name) else 0
   presumed = Int(max(listed, cookie.attributes.max_pieces else 0))
-  unused = List.filled_by(max(presumed - kept, 0), at => kept + 1 + at)
-  prove every number in kept + 1..=presumed { unused[number - kept - 1] == number }
-  unused + incoming.piece_numbers(cookie.name).filter(number => number > max(kept, presumed))
+  unused = List.filled_by(max(presumed - piece_count, 0), at => piece_count + 1 + at)
+  prove every number in piece_count + 1..=presumed { unused[number - piece_count - 1] == number }
+  unused + incoming.piece_numbers(cookie.name).filter(number => number > max(piece_count, presumed))
 }
 
 // The limit has to leave room to split any value and to delete any piece, even if this response

@@ -1,5 +1,7 @@
 // What a response's headers have to say. Only claims use these terms.
 
+part rules_lemmas
+
 import ./declaration { Cookie, look_alike }
 import ./encoding
 import ./header
@@ -93,52 +95,34 @@ pub spec fn lines_for(lines: [Text], cookie: Cookie) -> [Text] {
   lines.filter(line => belongs_to(line, cookie))
 }
 
-// A header for one cookie never touches another, nor another's piece.
-pub proof fn has_one_owner(line: Str, a: Cookie, b: Cookie) {
-  require belongs_to(line, a), belongs_to(line, b)
-  claim a.name == b.name
-
-  prove every n: Int {
-    if n >= 1 { a.name != b.name + pieces.spec_suffix(n) }
-  } by {
-    pieces.is_no_piece(a.name, b.name, n)
-  }
-
-  prove every n: Int {
-    if n >= 1 { b.name != a.name + pieces.spec_suffix(n) }
-  } by {
-    pieces.is_no_piece(b.name, a.name, n)
-  }
-}
-
 // Whether the headers do what the change asks, clear the cookie under any former path, along
 // with each piece that they set, and do nothing else.
 pub spec fn carries_out(lines: [Text], change: Change, incoming: Incoming, now: Moment) -> Bool {
   opaque
   former = change.cookie().former()
-    else return any count: Size { sets_or_clears(lines, change, incoming, now, count) }
+    else return any piece_count: Size { sets_or_clears(lines, change, incoming, now, piece_count) }
 
-  any current: List<Text>, deletions: List<Text>, count: Size {
+  any current: List<Text>, deletions: List<Text>, piece_count: Size {
     lines
         == (if deletes_first(change.cookie()) { deletions + current } else { current + deletions })
-      and sets_or_clears(current, change, incoming, now, count)
-      and clears(deletions, former, incoming, count)
+      and sets_or_clears(current, change, incoming, now, piece_count)
+      and clears(deletions, former, incoming, piece_count)
   }
 }
 
-// Whether they do it under the cookie's path, setting `count` pieces.
+// Whether they do it under the cookie's path, setting `piece_count` pieces.
 pub spec fn sets_or_clears(
   lines: [Text],
   change: Change,
   incoming: Incoming,
   now: Moment,
-  count: Size,
+  piece_count: Size,
 ) -> Bool {
   opaque
   match change {
     :set(cookie, value) if not has_expired(cookie, now) =>
-      sets(lines, cookie, value, incoming, now, count)
-    :set(cookie, _) | :clear(cookie) => count == 0 and clears(lines, cookie, incoming, 0)
+      sets(lines, cookie, value, incoming, now, piece_count)
+    :set(cookie, _) | :clear(cookie) => piece_count == 0 and clears(lines, cookie, incoming, 0)
   }
 }
 
@@ -153,15 +137,15 @@ pub spec fn sets(
   value: Str,
   incoming: Incoming,
   now: Moment,
-  count: Size,
+  piece_count: Size,
 ) -> Bool {
   any layout: Layout, lifetime: Text {
     layout.spec_carries(value)
-      and layout.pieces.size == count
-      and is_within_max_pieces(cookie, count)
+      and layout.pieces.size == piece_count
+      and is_within_max_pieces(cookie, piece_count)
       and header.spec_states_lifetime(lifetime, cookie.attributes.lifetime, now)
       and begins_by_writing(lines, cookie, layout, lifetime)
-      and deletes_the_rest(lines[count + 1..], cookie, incoming, count)
+      and deletes_the_rest(lines[piece_count + 1..], cookie, incoming, piece_count)
   }
 }
 
@@ -193,12 +177,12 @@ pub spec fn writes_piece(
   )
 }
 
-// The name is deleted, then its first `count` pieces in order, and then later pieces.
-pub spec fn clears(lines: [Text], cookie: Cookie, incoming: Incoming, count: Size) -> Bool {
-  lines.size > count
+// The name is deleted, then its first `piece_count` pieces in order, and then later pieces.
+pub spec fn clears(lines: [Text], cookie: Cookie, incoming: Incoming, piece_count: Size) -> Bool {
+  lines.size > piece_count
     and lines[0] == header.spec_deletion(cookie.name, cookie.attributes)
-    and (every number in 1..=count { deletes_piece(lines[number], cookie, number) })
-    and deletes_the_rest(lines[count + 1..], cookie, incoming, count)
+    and (every number in 1..=piece_count { deletes_piece(lines[number], cookie, number) })
+    and deletes_the_rest(lines[piece_count + 1..], cookie, incoming, piece_count)
 }
 
 // Whether the request or the declaration gives reason to think that the browser has this piece.
@@ -208,17 +192,24 @@ pub spec fn may_hold(cookie: Cookie, incoming: Incoming, number: Int) -> Bool {
     or (cookie.attributes.max_pieces is some(most) and number <= most)
 }
 
-// Whether the headers delete every piece after `kept` that the browser may hold, and do nothing
-// else.
-pub spec fn deletes_the_rest(lines: [Text], cookie: Cookie, incoming: Incoming, kept: Int) -> Bool {
+// Whether the headers delete every piece after `piece_count` that the browser may hold, and do
+// nothing else.
+pub spec fn deletes_the_rest(
+  lines: [Text],
+  cookie: Cookie,
+  incoming: Incoming,
+  piece_count: Int,
+) -> Bool {
   (every number: Int {
-    if number > kept and may_hold(cookie, incoming, number) {
+    if number > piece_count and may_hold(cookie, incoming, number) {
       any line in lines { deletes_piece(line, cookie, number) }
     }
   })
     and every line in lines {
       any number: Int {
-        number > kept and may_hold(cookie, incoming, number) and deletes_piece(line, cookie, number)
+        number > piece_count
+          and may_hold(cookie, incoming, number)
+          and deletes_piece(line, cookie, number)
       }
     }
 }
@@ -231,8 +222,8 @@ pub spec fn names_piece(line: Str, cookie: Cookie, number: Int) -> Bool {
   header.spec_line_name(line) == cookie.name + pieces.spec_suffix(number)
 }
 
-pub spec fn is_within_max_pieces(cookie: Cookie, count: Int) -> Bool {
-  if cookie.attributes.max_pieces is some(most) { count <= most }
+pub spec fn is_within_max_pieces(cookie: Cookie, piece_count: Int) -> Bool {
+  if cookie.attributes.max_pieces is some(most) { piece_count <= most }
 }
 
 // Whether two declarations of one name differ in anything but the lifetime.
@@ -309,158 +300,4 @@ claim "=".size + pieces.min_room + header.max_lifetime_size <= max_margin
 // Whether the limit is under the size that's asked for, and that size is no more than it may be.
 pub spec fn lacks_room(cookie: Cookie, limit: Int, needed: Int) -> Bool {
   limit < needed <= cookie.name.size + header.spec_declared(cookie.attributes).size + max_margin
-}
-
-// Adding one cookie's headers changes no other cookie's.
-pub proof fn adds_to_one_cookie(earlier: [Text], added: [Text], owner: Cookie, cookie: Cookie) {
-  require every line in added { belongs_to(line, owner) }
-  claim if cookie.name == owner.name {
-    lines_for(earlier + added, cookie) == lines_for(earlier, cookie) + added
-  } else {
-    lines_for(earlier + added, cookie) == lines_for(earlier, cookie)
-  }
-
-  prove every line in added {
-    if belongs_to(line, cookie) { cookie.name == owner.name }
-  } by {
-    has_one_owner(line, cookie, owner)
-  }
-}
-
-pub proof fn adds_no_other_repeat(
-  earlier: [Text],
-  added: [Text],
-  change: Change,
-  changes: [Change],
-) {
-  require changes.has(change)
-  require only_moves_repeat(earlier, changes), lines_for(earlier, change.cookie()).is_empty()
-  require only_moves_repeat(added, [change])
-  require every line in added { belongs_to(line, change.cookie()) }
-  claim only_moves_repeat(earlier + added, changes)
-}
-
-// The declaration and the request decide which headers a clear has.
-pub proof fn includes_former_clear(
-  lines: [Text],
-  deletions: [Text],
-  change: Change,
-  former: Cookie,
-  incoming: Incoming,
-  now: Moment,
-) {
-  require change.cookie().former() == former
-  require carries_out(lines, change, incoming, now)
-  require carries_out(deletions, :clear(former), incoming, now)
-  claim every deletion in deletions { lines.has(deletion) }
-}
-
-pub proof fn clears_are_deletions(lines: [Text], cookie: Cookie, incoming: Incoming, count: Size) {
-  require clears(lines, cookie, incoming, count)
-  claim every line in lines { header.spec_is_deletion(line) }
-
-  header.deletion_is_read(cookie.name, cookie.attributes)
-}
-
-// Neither an old copy nor a later header spoils what a change sets.
-pub proof fn nothing_is_at_risk(lines: [Text], change: Change, incoming: Incoming, now: Moment) {
-  require carries_out(lines, change, incoming, now)
-  claim every at in 0..lines.size { not is_at_risk(lines, at, change.cookie()) }
-
-  if change.cookie().former() is some(former) {
-    prove every current: List<Text>, deletions: List<Text>, count: Size {
-      if lines
-            == (if deletes_first(change.cookie()) {
-              deletions + current
-            } else {
-              current + deletions
-            })
-          and sets_or_clears(current, change, incoming, now, count)
-          and clears(deletions, former, incoming, count) {
-        every at in 0..lines.size { not is_at_risk(lines, at, change.cookie()) }
-      }
-    } by {
-      move_is_safe(lines, current, deletions, count, change, former, incoming, now)
-    }
-  }
-}
-
-proof fn move_is_safe(
-  lines: [Text],
-  current: [Text],
-  deletions: [Text],
-  count: Size,
-  change: Change,
-  former: Cookie,
-  incoming: Incoming,
-  now: Moment,
-) {
-  spec cookie = change.cookie()
-
-  require cookie.former() == former
-  require lines == (if deletes_first(cookie) { deletions + current } else { current + deletions })
-  require sets_or_clears(current, change, incoming, now, count)
-  require clears(deletions, former, incoming, count)
-
-  claim every at in 0..lines.size { not is_at_risk(lines, at, cookie) }
-
-  clears_are_deletions(deletions, former, incoming, count)
-  sets_each_name_once(current, count, change, incoming, now)
-  confused_paths_look_alike(cookie.attributes.path, former.attributes.path)
-  prove every at, line in current {
-    if not header.spec_is_deletion(line) {
-      deletions[at] == header.spec_deletion(header.spec_line_name(line), former.attributes)
-    }
-  }
-
-  prove every line in current {
-    header.spec_line_name(header.spec_deletion(header.spec_line_name(line), former.attributes))
-      == header.spec_line_name(line)
-  }
-}
-
-// Only the name and the first `count` pieces are set, and no later header has their names.
-proof fn sets_each_name_once(
-  lines: [Text],
-  count: Size,
-  change: Change,
-  incoming: Incoming,
-  now: Moment,
-) {
-  spec cookie = change.cookie()
-
-  require sets_or_clears(lines, change, incoming, now, count)
-
-  claim every at, line in lines {
-    if not header.spec_is_deletion(line) {
-      at <= count
-        and (if at == 0 {
-          header.spec_line_name(line) == cookie.name
-        } else {
-          names_piece(line, cookie, at)
-        })
-        and every later in at + 1..lines.size {
-          header.spec_line_name(lines[later]) != header.spec_line_name(line)
-        }
-    }
-  }
-
-  header.deletion_is_read(cookie.name, cookie.attributes)
-  prove every number: Int, line: Text {
-    if deletes_piece(line, cookie, number) {
-      header.spec_is_deletion(line) and names_piece(line, cookie, number)
-    }
-  } by {
-    header.deletion_is_read(cookie.name + pieces.spec_suffix(number), cookie.attributes)
-  }
-
-  prove lines.size > count and header.spec_line_name(lines[0]) == cookie.name
-  prove every at in 1..=count { names_piece(lines[at], cookie, at) }
-  prove every at in count + 1..lines.size {
-    any number: Int { number > count and deletes_piece(lines[at], cookie, number) }
-  }
-}
-
-proof fn confused_paths_look_alike(a: Str, b: Str) {
-  claim if may_be_confused(a, b) { look_alike(a, b) }
 }
