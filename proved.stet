@@ -13,14 +13,10 @@ spec fn sent(cookie_header: [u8], name: [u8]) -> [[u8]] {
 }
 
 // Whether a Cookie header has each cookie that these headers set, and none that they only delete.
-// A name that's set under its path and deleted under its former path comes back once.
-// Nothing is supposed of a name that the headers put at risk, so the laws have to rule those out.
-spec fn obeys(cookie_header: [u8], lines: [Text], cookie: Cookie) -> Bool {
-  every at, line in lines {
-    obeys_line(cookie_header, line)
-      or is_replaced(line, lines)
-      or rules.is_at_risk(lines, at, cookie)
-  }
+// A name that's set under its path and deleted under its former path comes back once, which
+// `a_move_never_spoils_a_value` gives reason to expect.
+spec fn obeys(cookie_header: [u8], lines: [Text]) -> Bool {
+  every line in lines { obeys_line(cookie_header, line) or is_replaced(line, lines) }
 }
 
 spec fn is_replaced(line: [u8], lines: [Text]) -> Bool {
@@ -49,17 +45,16 @@ pub proof fn a_value_comes_back(
   claim if changes[at] is :set(cookie, value)
       and not rules.has_expired(cookie, now)
       and headers(changes, incoming, now, size_limit) returns lines
-      and obeys(next, rules.lines_for(lines, cookie), cookie) {
+      and obeys(next, rules.lines_for(lines, cookie)) {
     Incoming.parse(next).read(cookie) == :complete(value)
   }
 
   if changes[at] is :set(cookie, value)
       and not rules.has_expired(cookie, now)
       and headers(changes, incoming, now, size_limit) returns lines
-      and obeys(next, rules.lines_for(lines, cookie), cookie) {
+      and obeys(next, rules.lines_for(lines, cookie)) {
     own = rules.lines_for(lines, cookie)
-    rules.nothing_is_at_risk(own, changes[at], incoming, now)
-    includes_the_value(own, cookie, value, incoming, now)
+    rules.includes_the_value(own, cookie, value, incoming, now)
     prove every current: List<Text>, layout: Layout, lifetime: Text {
       if (every line in current { own.has(line) })
           and layout.spec_carries(value)
@@ -70,24 +65,6 @@ pub proof fn a_value_comes_back(
     } by {
       layout_comes_back(current, cookie, value, layout, lifetime, now, next)
     }
-  }
-}
-
-// Any deletions under a former path come before or after the value's headers.
-proof fn includes_the_value(
-  lines: [Text],
-  cookie: Cookie,
-  value: Text,
-  incoming: Incoming,
-  now: Moment,
-) {
-  require rules.carries_out(lines, :set(cookie, value), incoming, now)
-  require not rules.has_expired(cookie, now)
-  claim any current: List<Text>, layout: Layout, lifetime: Text {
-    (every line in current { lines.has(line) })
-      and layout.spec_carries(value)
-      and header.spec_states_lifetime(lifetime, cookie.attributes.lifetime, now)
-      and rules.begins_by_writing(current, cookie, layout, lifetime)
   }
 }
 
@@ -174,14 +151,14 @@ pub proof fn a_cleared_cookie_is_absent(
   }
 
   claim if headers(changes, incoming, now, size_limit) returns lines
-      and obeys(next, rules.lines_for(lines, cookie), cookie) {
+      and obeys(next, rules.lines_for(lines, cookie)) {
     Incoming.parse(next).read(cookie) == :absent
   }
 
   if headers(changes, incoming, now, size_limit) returns lines
-      and obeys(next, rules.lines_for(lines, cookie), cookie) {
+      and obeys(next, rules.lines_for(lines, cookie)) {
     own = rules.lines_for(lines, cookie)
-    only_deletes(own, changes[at], incoming, now)
+    rules.only_deletes(own, changes[at], incoming, now)
     prove every line in own { obeys_line(next, line) }
     header.deletion_is_read(cookie.name, cookie.attributes)
     prove every number: Int {
@@ -193,30 +170,6 @@ pub proof fn a_cleared_cookie_is_absent(
     }
 
     unsent_is_absent(cookie, next)
-  }
-}
-
-// A clear deletes the name and its pieces, and sets nothing under either path.
-proof fn only_deletes(lines: [Text], change: Change, incoming: Incoming, now: Moment) {
-  spec cookie = change.cookie()
-
-  require rules.carries_out(lines, change, incoming, now)
-  require change is :clear(_) or rules.has_expired(cookie, now)
-
-  claim every line in lines { spec_is_deletion(line) }
-  claim lines.has(header.spec_deletion(cookie.name, cookie.attributes))
-  claim every number: Int {
-    if number >= 1 and rules.may_hold(cookie, incoming, number) {
-      any line in lines { rules.deletes_piece(line, cookie, number) }
-    }
-  }
-
-  prove every part: List<Text>, cleared: Cookie {
-    if rules.clears(part, cleared, incoming, 0) {
-      every line in part { spec_is_deletion(line) }
-    }
-  } by {
-    rules.clears_are_deletions(part, cleared, incoming, 0)
   }
 }
 
@@ -250,6 +203,28 @@ pub proof fn other_cookies_are_left_alone(
     }
   } by {
     rules.has_one_owner(line, cookie, other)
+  }
+}
+
+// Each name that a moved cookie sets is deleted under its former path, whatever the request showed.
+// If a client could confuse the two paths, that deletion never comes after the header that sets it.
+pub proof fn a_move_never_spoils_a_value(
+  changes: [Change],
+  at: Int,
+  incoming: Incoming,
+  now: Moment,
+  size_limit: Int,
+) {
+  require rules.is_last(changes, at)
+
+  spec cookie = changes[at].cookie()
+
+  claim if headers(changes, incoming, now, size_limit) returns lines {
+    rules.moves_safely(rules.lines_for(lines, cookie), cookie)
+  }
+
+  if headers(changes, incoming, now, size_limit) returns lines {
+    rules.carrying_out_moves_safely(rules.lines_for(lines, cookie), changes[at], incoming, now)
   }
 }
 

@@ -15,10 +15,9 @@ test "the model browser obeys headers as the laws suppose" {
     :set(cart, ""),
     :clear(cart),
   ] {
-    cookie = change.cookie()
     before = browser.cookie_header()
     lines = headers([change], Incoming.parse(before), browser.now, 200)
     for line in lines { browser.receive(line) }
-    claim obeys(browser.cookie_header(), lines, cookie) and not obeys(before, lines, cookie)
+    claim obeys(browser.cookie_header(), lines) and not obeys(before, lines)
   }
 }

@@ -281,6 +281,12 @@ fn clear(cookie: Cookie, incoming: Incoming, limit: Int, piece_count: Size) -> L
     every line in result { rules.is_for(line, cookie) }
   }
 
+  claim if succeeds {
+    every line in result {
+      line == header.spec_deletion(header.spec_line_name(line), cookie.attributes)
+    }
+  }
+
   claim if succeeds { rules.clears(result, cookie, incoming, piece_count) }
   claim if succeeds { rules.names_differ(result) }
   claim if succeeds { rules.all_fit(result, limit) }

@@ -9,6 +9,8 @@ import ./pieces { Layout }
 import ./request { Incoming }
 import ./response { Change, ChangeError }
 
+// ---- Sizes, names and scopes
+
 pub spec fn all_fit(lines: [Text], limit: Int) -> Bool {
   every line in lines { line.size <= limit }
 }
@@ -18,35 +20,6 @@ pub spec fn names_differ(lines: [Text]) -> Bool {
     every earlier in 0..at {
       header.spec_line_name(lines[earlier]) != header.spec_line_name(lines[at])
     }
-  }
-}
-
-// Whether a name gets two headers only when one deletes it under a changed cookie's former path.
-pub spec fn only_moves_repeat(lines: [Text], changes: [Change]) -> Bool {
-  every at in 0..lines.size {
-    every earlier in 0..at {
-      header.spec_line_name(lines[earlier]) != header.spec_line_name(lines[at])
-        or any change in changes { is_move(lines[earlier], lines[at], change.cookie()) }
-    }
-  }
-}
-
-spec fn is_move(first: Str, second: Str, cookie: Cookie) -> Bool {
-  if deletes_first(cookie) {
-    deletes_former(first, cookie) and is_for(second, cookie)
-  } else {
-    is_for(first, cookie) and deletes_former(second, cookie)
-  }
-}
-
-// Whether the deletions under the former path come before the cookie's other headers.
-spec fn deletes_first(cookie: Cookie) -> Bool {
-  cookie.former() is some(former) and look_alike(cookie.attributes.path, former.attributes.path)
-}
-
-pub spec fn is_last(changes: [Change], at: Int) -> Bool {
-  0 <= at < changes.size and every later in at + 1..changes.size {
-    changes[later].cookie().name != changes[at].cookie().name
   }
 }
 
@@ -61,52 +34,30 @@ pub spec fn is_for(line: Str, cookie: Cookie) -> Bool {
   belongs_to(line, cookie) and line.ends_with(header.spec_declared(cookie.attributes))
 }
 
-// Whether the header deletes the cookie or a piece under a former path, which isn't its path.
-pub spec fn deletes_former(line: Str, cookie: Cookie) -> Bool {
-  belongs_to(line, cookie)
-    and cookie.former() is some(former)
-    and line == header.spec_deletion(header.spec_line_name(line), former.attributes)
-}
-
 pub spec fn is_in_scope(line: Str, cookie: Cookie) -> Bool {
   is_for(line, cookie) or deletes_former(line, cookie)
-}
-
-// Whether a name that's set could come back with an old copy, since the former path may hold
-// anything, or be deleted again by a client that takes the two paths as one.
-pub spec fn is_at_risk(lines: [Text], at: Int, cookie: Cookie) -> Bool {
-  former = cookie.former() else return false
-  line = lines.get(at) else return false
-  deletion = header.spec_deletion(header.spec_line_name(line), former.attributes)
-  is_undone = may_be_confused(cookie.attributes.path, former.attributes.path)
-    and any later in at + 1..lines.size { lines[later] == deletion }
-
-  not header.spec_is_deletion(line) and (is_undone or not lines.has(deletion))
-}
-
-// Whether these are one path to a client that ignores their case and a last slash.
-pub spec fn may_be_confused(a: [u8], b: [u8]) -> Bool {
-  a.lower_ascii() == b.lower_ascii()
-    or a.lower_ascii() == b.lower_ascii() + "/"
-    or a.lower_ascii() + "/" == b.lower_ascii()
 }
 
 pub spec fn lines_for(lines: [Text], cookie: Cookie) -> [Text] {
   lines.filter(line => belongs_to(line, cookie))
 }
 
+// ---- What a change does
+
+pub spec fn is_last(changes: [Change], at: Int) -> Bool {
+  0 <= at < changes.size and every later in at + 1..changes.size {
+    changes[later].cookie().name != changes[at].cookie().name
+  }
+}
+
 // Whether the headers do what the change asks, clear the cookie under any former path, along
 // with each piece that they set, and do nothing else.
 pub spec fn carries_out(lines: [Text], change: Change, incoming: Incoming, now: Moment) -> Bool {
   opaque
-  former = change.cookie().former()
-    else return any piece_count: Size { sets_or_clears(lines, change, incoming, now, piece_count) }
-
   any current: List<Text>, deletions: List<Text>, piece_count: Size {
-    lines
-        == (if deletes_first(change.cookie()) { deletions + current } else { current + deletions })
+    lines == in_order(change.cookie(), current, deletions)
       and sets_or_clears(current, change, incoming, now, piece_count)
-      and clears(deletions, former, incoming, piece_count)
+      and clears_former(deletions, change.cookie(), incoming, piece_count)
   }
 }
 
@@ -225,6 +176,83 @@ pub spec fn names_piece(line: Str, cookie: Cookie, number: Int) -> Bool {
 pub spec fn is_within_max_pieces(cookie: Cookie, piece_count: Int) -> Bool {
   if cookie.attributes.max_pieces is some(most) { piece_count <= most }
 }
+
+// ---- Moves
+
+// A cookie's headers under its path, and its deletions under the former path, in the order that
+// they're sent. The deletions come first just if the two paths look alike.
+spec fn in_order(cookie: Cookie, current: [Text], deletions: [Text]) -> [Text] {
+  if cookie.former() is some(former)
+      and look_alike(cookie.attributes.path, former.attributes.path) {
+    deletions + current
+  } else {
+    current + deletions
+  }
+}
+
+// Whether the headers clear the cookie under its former path. If it hasn't moved, there are none.
+spec fn clears_former(
+  lines: [Text],
+  cookie: Cookie,
+  incoming: Incoming,
+  piece_count: Size,
+) -> Bool {
+  former = cookie.former() else return lines.is_empty()
+  clears(lines, former, incoming, piece_count)
+}
+
+// Whether the header deletes the cookie or a piece under a former path, which isn't its path.
+pub spec fn deletes_former(line: Str, cookie: Cookie) -> Bool {
+  belongs_to(line, cookie)
+    and cookie.former() is some(former)
+    and line == header.spec_deletion(header.spec_line_name(line), former.attributes)
+}
+
+// Whether a name gets two headers only when one deletes it under a changed cookie's former path.
+pub spec fn only_moves_repeat(lines: [Text], changes: [Change]) -> Bool {
+  every at in 0..lines.size {
+    every earlier in 0..at {
+      header.spec_line_name(lines[earlier]) != header.spec_line_name(lines[at])
+        or any change in changes { is_move(lines[earlier], lines[at], change.cookie()) }
+    }
+  }
+}
+
+// Whether these are a header under the cookie's path and a deletion under its former path, in
+// order.
+spec fn is_move(first: Text, second: Text, cookie: Cookie) -> Bool {
+  // `in_order` at most swaps them, so it also swaps them back.
+  pair = in_order(cookie, [first], [second])
+  is_for(pair[0], cookie) and deletes_former(pair[1], cookie)
+}
+
+// Whether each name that's set is deleted under the former path, so that no old copy comes back
+// beside it, and never afterwards if a client could take that as deleting the new one.
+pub spec fn moves_safely(lines: [Text], cookie: Cookie) -> Bool {
+  former = cookie.former() else return true
+  every at, line in lines {
+    if not header.spec_is_deletion(line) {
+      deletion = header.spec_deletion(header.spec_line_name(line), former.attributes)
+      lines.has(deletion)
+        and if may_be_confused(cookie.attributes.path, former.attributes.path) {
+          every later in at + 1..lines.size { lines[later] != deletion }
+        }
+    }
+  }
+}
+
+// Whether these are one path to a client that ignores their case and a last slash, as curl does.
+//
+// This describes the client, while `look_alike` is the code's rule for the order. That rule is
+// wider, since it ignores any number of slashes at the end. `in_order` shares it with the code, so
+// a slip in it would break no claim if `moves_safely` didn't have this term of its own.
+spec fn may_be_confused(a: [u8], b: [u8]) -> Bool {
+  a.lower_ascii() == b.lower_ascii()
+    or a.lower_ascii() == b.lower_ascii() + "/"
+    or a.lower_ascii() + "/" == b.lower_ascii()
+}
+
+// ---- Refusals
 
 // Whether two declarations of one name differ in anything but the lifetime.
 pub spec fn conflict(a: Cookie, b: Cookie) -> Bool {

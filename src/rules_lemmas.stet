@@ -64,7 +64,49 @@ pub proof fn includes_former_clear(
   claim every deletion in deletions { lines.has(deletion) }
 }
 
-pub proof fn clears_are_deletions(
+// Any deletions under a former path come before or after the value's headers.
+pub proof fn includes_the_value(
+  lines: [Text],
+  cookie: Cookie,
+  value: Text,
+  incoming: Incoming,
+  now: Moment,
+) {
+  require carries_out(lines, :set(cookie, value), incoming, now)
+  require not has_expired(cookie, now)
+  claim any current: List<Text>, layout: Layout, lifetime: Text {
+    (every line in current { lines.has(line) })
+      and layout.spec_carries(value)
+      and header.spec_states_lifetime(lifetime, cookie.attributes.lifetime, now)
+      and begins_by_writing(current, cookie, layout, lifetime)
+  }
+}
+
+// A clear deletes the name and its pieces, and sets nothing under either path.
+pub proof fn only_deletes(lines: [Text], change: Change, incoming: Incoming, now: Moment) {
+  spec cookie = change.cookie()
+
+  require carries_out(lines, change, incoming, now)
+  require change is :clear(_) or has_expired(cookie, now)
+
+  claim every line in lines { header.spec_is_deletion(line) }
+  claim lines.has(header.spec_deletion(cookie.name, cookie.attributes))
+  claim every number: Int {
+    if number >= 1 and may_hold(cookie, incoming, number) {
+      any line in lines { deletes_piece(line, cookie, number) }
+    }
+  }
+
+  prove every part: List<Text>, cleared: Cookie {
+    if clears(part, cleared, incoming, 0) {
+      every line in part { header.spec_is_deletion(line) }
+    }
+  } by {
+    clears_are_deletions(part, cleared, incoming, 0)
+  }
+}
+
+proof fn clears_are_deletions(
   lines: [Text],
   cookie: Cookie,
   incoming: Incoming,
@@ -77,30 +119,31 @@ pub proof fn clears_are_deletions(
 }
 
 // Neither an old copy nor a later header spoils what a change sets.
-pub proof fn nothing_is_at_risk(lines: [Text], change: Change, incoming: Incoming, now: Moment) {
-  require carries_out(lines, change, incoming, now)
-  claim every at in 0..lines.size { not is_at_risk(lines, at, change.cookie()) }
+pub proof fn carrying_out_moves_safely(
+  lines: [Text],
+  change: Change,
+  incoming: Incoming,
+  now: Moment,
+) {
+  spec cookie = change.cookie()
 
-  if change.cookie().former() is some(former) {
+  require carries_out(lines, change, incoming, now)
+
+  claim moves_safely(lines, cookie)
+
+  if cookie.former() is some(former) {
     prove every current: List<Text>, deletions: List<Text>, piece_count: Size {
-      if lines
-            == (if deletes_first(change.cookie()) {
-              deletions + current
-            } else {
-              current + deletions
-            })
-          and sets_or_clears(current, change, incoming, now, piece_count)
+      if sets_or_clears(current, change, incoming, now, piece_count)
           and clears(deletions, former, incoming, piece_count) {
-        every at in 0..lines.size { not is_at_risk(lines, at, change.cookie()) }
+        moves_safely(in_order(cookie, current, deletions), cookie)
       }
     } by {
-      move_is_safe(lines, current, deletions, piece_count, change, former, incoming, now)
+      order_is_safe(current, deletions, piece_count, change, former, incoming, now)
     }
   }
 }
 
-proof fn move_is_safe(
-  lines: [Text],
+proof fn order_is_safe(
   current: [Text],
   deletions: [Text],
   piece_count: Size,
@@ -112,11 +155,10 @@ proof fn move_is_safe(
   spec cookie = change.cookie()
 
   require cookie.former() == former
-  require lines == (if deletes_first(cookie) { deletions + current } else { current + deletions })
   require sets_or_clears(current, change, incoming, now, piece_count)
   require clears(deletions, former, incoming, piece_count)
 
-  claim every at in 0..lines.size { not is_at_risk(lines, at, cookie) }
+  claim moves_safely(in_order(cookie, current, deletions), cookie)
 
   clears_are_deletions(deletions, former, incoming, piece_count)
   sets_each_name_once(current, piece_count, change, incoming, now)
