@@ -1,11 +1,10 @@
-// Reads values from the cookies that a browser sent, and measures them.
+// Reads values from the cookies that a browser sent.
+
+part request_measuring
 
 import ./declaration { Cookie }
 import ./encoding
 import ./pieces { Index, Layout }
-
-// A browser puts "; " between cookies.
-const separator_size = 2
 
 // All that a browser ignores around a name. With other whitespace there it's another name, which
 // lacks any prefix that the browser guards.
@@ -32,63 +31,32 @@ data Sent { held: Held, shortest: Shortest }
 
 type Held = content(List<u8>) | ambiguous
 
-// The footprints of a name's two shortest pairs, with 0 for one that wasn't sent. No response has
-// more than two headers for a name, so none removes a third.
-internal data Shortest { first: Size = 0, second: Size = 0 }
-
-fn Shortest.including(self, footprint: Size) -> Shortest {
-  if footprint < @first { return Shortest { first: footprint, second: @first } }
-  if @second == 0 or footprint < @second { Shortest { ..self, second: footprint } } else { self }
-}
-
-// The bytes that a part takes in a Cookie header, with a separator. Unlike sizes, these add up.
-pub fn part_footprint(part: [u8]) -> Size {
-  if part.is_empty() { 0 } else { part.size + separator_size }
-}
-
-// The size of a Cookie header whose parts have this footprint. The last needs no separator.
-pub fn header_size(footprint: i128) -> i128 { max(footprint, separator_size) - separator_size }
-
 // Parses the value of a Cookie header. Pass "" if there's none, and join several with "; ". It
 // never fails, since a cookie that someone else wrote badly mustn't hide the others.
 pub fn Incoming.parse(header: [u8], repeats: Repeats = :report) -> Incoming {
   // No cookie is overlooked, and none is made up.
-  claim every name: Text {
-    spec_sums_up(result.sent.get(name)?.held, spec_contents(header.parts(';'), name), repeats)
-  }
+  claim result.spec_finds(header.parts(';'), repeats)
 
   // Every part is measured, whatever it holds.
-  claim result.footprint == header.parts(';').sum(part => spec_part_footprint(part))
-  claim every name: Text {
-    spec_are_shortest(result.spec_shortest(name), spec_footprints(header.parts(';'), name))
-  }
+  claim result.spec_measures(header.parts(';'))
 
-  var sent = Map<Text, Sent>(), total = 0
+  var incoming = Incoming { sent: Map(), footprint: 0 }
   spec var done = List<List<u8>>()
-  for pair in header.split(';') {
+  for part in header.split(';') {
     invariant done + _rest.remaining() == header.parts(';')
-    invariant every other: Text {
-      spec_sums_up(sent.get(other)?.held, spec_contents(done, other), repeats)
-    }
+    invariant incoming.spec_finds(done, repeats), incoming.spec_measures(done)
 
-    invariant total == done.sum(part => spec_part_footprint(part))
-    invariant every other: Text {
-      spec_are_shortest(sent.get(other)?.shortest else Shortest {}, spec_footprints(done, other))
-    }
-
-    invariant every _, entry in sent { entry.shortest.first > 0 }
-
-    spec done = done + [pair]
-    footprint = part_footprint(pair.trim())
-    total += footprint
+    spec done = done + [part]
+    footprint = part_footprint(part.trim())
+    incoming.footprint += footprint
 
     // A cookie with no name, or one that isn't text, can't be one that was declared.
-    (before, after) = pair.cut('=')
+    (before, after) = part.cut('=')
     untrimmed = after else continue
     name = before.trim_chars(blanks).utf8() else continue
 
     held = Held.content(untrimmed.trim())
-    if edit sent.get(name) is some(earlier) {
+    if edit incoming.sent.get(name) is some(earlier) {
       if repeats is :report and earlier.held != held { earlier.held = :ambiguous }
       proof adding_keeps_shortest(
         earlier.shortest,
@@ -97,11 +65,11 @@ pub fn Incoming.parse(header: [u8], repeats: Repeats = :report) -> Incoming {
       )
       earlier.shortest = earlier.shortest.including(footprint)
     } else {
-      sent[name] = Sent { held, shortest: Shortest { first: footprint } }
+      incoming.sent[name] = Sent { held, shortest: Shortest { first: footprint } }
     }
   }
 
-  Incoming { sent, footprint: total }
+  incoming
 }
 
 // Returns a cookie's value, or the reason why there's none.
@@ -217,10 +185,6 @@ internal fn Incoming.listed_count(self, name: Str) -> u8? {
   u8.of((try pieces.parse_index(head)).count)
 }
 
-internal fn Incoming.shortest(self, name: Str) -> Shortest {
-  @sent.get(name)?.shortest else Shortest {}
-}
-
 fn decoded(encoded: [u8]) -> Reading {
   if encoding.decode(encoded) is some(value) { :complete(value) } else { :damaged }
 }
@@ -231,6 +195,13 @@ pub proof fn read_undoes_lay_out(incoming: Incoming, cookie: Cookie, value: Text
   require incoming.spec_holds(cookie.name, layout.head)
   require incoming.spec_holds_pieces(cookie.name, layout.pieces)
   claim incoming.read(cookie) == :complete(value)
+}
+
+// Whether each name holds what these parts sent under it.
+spec fn Incoming.spec_finds(self, parts: [[u8]], repeats: Repeats) -> Bool {
+  every name: Text {
+    spec_sums_up(@sent.get(name)?.held, spec_contents(parts, name), repeats)
+  }
 }
 
 // The contents of the `name=content` pairs that have this name, in order.
@@ -250,61 +221,6 @@ const space_and_tab = ascii_set(" \t")
 
 // Whether the text is exactly this name, apart from spaces and tabs around it.
 spec fn spec_spells(text: [u8], name: [u8]) -> Bool { text.trim_chars(space_and_tab) == name }
-
-spec fn spec_part_footprint(part: [u8]) -> Int {
-  if part.trim().is_empty() { 0 } else { (part.trim() + "; ").size }
-}
-
-// The footprints of the `name=content` pairs that have this name.
-spec fn spec_footprints(pairs: [[u8]], name: [u8]) -> [Int] {
-  claim every footprint in result { footprint > 0 }
-
-  last = pairs.last() else return []
-  (before, after) = last.cut('=')
-  earlier = spec_footprints(pairs[..pairs.size - 1], name)
-  if not spec_spells(before, name) or after is none {
-    earlier
-  } else {
-    earlier + [spec_part_footprint(last)]
-  }
-}
-
-spec fn spec_are_shortest(shortest: Shortest, footprints: [Int]) -> Bool {
-  opaque
-  spec_has_rank(shortest.first, 0, footprints) and spec_has_rank(shortest.second, 1, footprints)
-}
-
-// Whether sorting the footprints would put this one at index `rank`. Past their end it's 0.
-spec fn spec_has_rank(footprint: Int, rank: Int, footprints: [Int]) -> Bool {
-  if rank >= footprints.size { return footprint == 0 }
-  footprints.count(other => other < footprint)
-    <= rank
-    < footprints.count(other => other <= footprint)
-}
-
-proof fn adding_keeps_shortest(shortest: Shortest, footprints: [Int], added: Size) {
-  require spec_are_shortest(shortest, footprints), shortest.first > 0
-  require every footprint in footprints { footprint > 0 }
-  claim spec_are_shortest(shortest.including(added), footprints + [added])
-
-  Shortest { first, second } = shortest
-  counts_rise(footprints, first, second)
-  counts_rise(footprints, second, first)
-  counts_rise(footprints, added, first)
-  counts_rise(footprints, added, second)
-}
-
-// A higher bound has at least as many footprints under it.
-proof fn counts_rise(footprints: [Int], low: Int, high: Int) {
-  claim footprints.count(other => other < low) <= footprints.count(other => other <= low)
-  claim if low < high {
-    footprints.count(other => other <= low) <= footprints.count(other => other < high)
-  }
-}
-
-internal spec fn Incoming.spec_shortest(self, name: [u8]) -> Shortest {
-  @sent.get(name)?.shortest else Shortest {}
-}
 
 spec fn spec_sums_up(sent: Held?, contents: [[u8]], repeats: Repeats) -> Bool {
   first = contents.first() else return sent is none
