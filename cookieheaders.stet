@@ -12,6 +12,9 @@ import ./src/request
 import ./src/response
 import ./src/rules
 
+// The largest cookie that RFC 6265 asks browsers to keep, counting its name, value and attributes.
+const browser_size_limit = 4096
+
 // A cookie's name and attributes, which have been checked. Make one with `Cookie.declare`.
 pub type Cookie = declaration.Cookie
 
@@ -79,7 +82,8 @@ pub fn headers(
   claim if succeeds { rules.all_agree(changes) }
   claim if fails error { rules.is_fair(error, changes, now, min(size_limit, 4096)) }
 
-  response.headers(changes, incoming, now, size_limit)
+  combined = response.combine(changes)
+  response.write(combined, incoming, now, min(size_limit, browser_size_limit))
 }
 
 // Like `headers`, but keeps the next request's Cookie header within `budget` bytes. To make room it

@@ -2,6 +2,7 @@
 
 part budgeting_lemmas
 
+import ../cookieheaders
 import ./budget_rules
 import ./declaration { Cookie }
 import ./header
@@ -44,22 +45,22 @@ pub fn headers(
   claim if succeeds {
     any all: List<Change> {
       budget_rules.adds_clears(all, changes, result.given_up, expendable)
-        and response.headers(all, incoming, now, size_limit) returns lines
+        and cookieheaders.headers(all, incoming, now, size_limit) returns lines
         and lines == result.headers
     }
   }
 
   claim if succeeds
-      and response.headers(changes, incoming, now, size_limit) returns unbudgeted
+      and cookieheaders.headers(changes, incoming, now, size_limit) returns unbudgeted
       and budget_rules.expected_size(unbudgeted, incoming) <= budget {
     result.headers == unbudgeted and result.given_up.is_empty()
   }
 
-  claim if response.headers(changes, incoming, now, size_limit) fails error { fails error }
+  claim if cookieheaders.headers(changes, incoming, now, size_limit) fails error { fails error }
   claim every all: List<Change> {
     if budget_rules.clears_list(all, changes, expendable)
-        and response.headers(changes, incoming, now, size_limit) returns _ {
-      if response.headers(all, incoming, now, size_limit) fails error {
+        and cookieheaders.headers(changes, incoming, now, size_limit) returns _ {
+      if cookieheaders.headers(all, incoming, now, size_limit) fails error {
         fails error
       } else if fails refusal {
         budget_rules.is_overrun(refusal, changes, incoming, budget, expendable)
@@ -67,7 +68,8 @@ pub fn headers(
     }
   }
 
-  claim if succeeds and response.headers(changes, incoming, now, size_limit) returns unbudgeted {
+  claim if succeeds
+      and cookieheaders.headers(changes, incoming, now, size_limit) returns unbudgeted {
     every cookie in expendable {
       if result.given_up.has(cookie.name) {
         budget_rules.expected_size(
@@ -80,18 +82,18 @@ pub fn headers(
 
   claim every all: List<Change> {
     if budget_rules.clears_list(all, changes, expendable)
-        and response.headers(changes, incoming, now, size_limit) returns _
-        and response.headers(all, incoming, now, size_limit) returns lines
+        and cookieheaders.headers(changes, incoming, now, size_limit) returns _
+        and cookieheaders.headers(all, incoming, now, size_limit) returns lines
         and budget_rules.is_allowed(budget_rules.expected_size(lines, incoming), budget, incoming) {
       succeeds
     }
   }
 
-  keeping_all = response.headers(changes, incoming, now, size_limit)
+  keeping_all = cookieheaders.headers(changes, incoming, now, size_limit)
 
   // This runs even with room to spare, so that a mistake in the list shows on every request.
   clears = expendable.map(cookie => Change.clear(cookie))
-  losing_all = response.headers(changes + clears, incoming, now, size_limit)
+  losing_all = cookieheaders.headers(changes + clears, incoming, now, size_limit)
 
   // No two cookies share a header, so what one loss saves doesn't depend on the others.
   if_kept = Growths.of(keeping_all, incoming)
@@ -105,7 +107,7 @@ pub fn headers(
   needed = choose(losses, next_footprint(keeping_all, incoming), budget)
   chosen = needed.map(loss => loss.clear)
   proof fewer_clears_succeed(changes, clears, chosen, incoming, now, size_limit)
-  written = response.headers(changes + chosen, incoming, now, size_limit)
+  written = cookieheaders.headers(changes + chosen, incoming, now, size_limit)
   size = Int(header_size(next_footprint(written, incoming)))
 
   // The savings add up to the real difference, both for the chosen losses and for all of them.

@@ -23,11 +23,11 @@ proof fn fewer_clears_succeed(
   size_limit: Int,
 ) {
   require changes.size + clears.size <= 1 << 48
-  require response.headers(changes, incoming, now, size_limit) returns _
-  require response.headers(changes + clears, incoming, now, size_limit) returns _
+  require cookieheaders.headers(changes, incoming, now, size_limit) returns _
+  require cookieheaders.headers(changes + clears, incoming, now, size_limit) returns _
   require every change in chosen { spec_is_a_last(change, clears) }
   claim if changes.size + chosen.size <= 1 << 48 {
-    not (response.headers(changes + chosen, incoming, now, size_limit) fails _)
+    not (cookieheaders.headers(changes + chosen, incoming, now, size_limit) fails _)
   }
 }
 
@@ -175,6 +175,22 @@ proof fn has_a_last(changes: [Change], at: Int) {
   }
 }
 
+// A cookie's last change decides its headers, whatever the other changes are.
+proof fn last_change_decides(
+  change: Change,
+  a: [Change],
+  b: [Change],
+  incoming: Incoming,
+  now: Moment,
+  size_limit: Int,
+) {
+  require spec_is_a_last(change, a), spec_is_a_last(change, b)
+  claim if cookieheaders.headers(a, incoming, now, size_limit) returns first
+      and cookieheaders.headers(b, incoming, now, size_limit) returns second {
+    rules.lines_for(first, change.cookie()) == rules.lines_for(second, change.cookie())
+  }
+}
+
 // Changes to other cookies don't alter a cookie's headers.
 proof fn is_unaffected(
   cookie: Cookie,
@@ -187,8 +203,8 @@ proof fn is_unaffected(
   size_limit: Int,
 ) {
   require changes.size + added.size <= 1 << 48
-  require response.headers(changes, incoming, now, size_limit) returns a and a == before
-  require response.headers(changes + added, incoming, now, size_limit) returns b and b == after
+  require cookieheaders.headers(changes, incoming, now, size_limit) returns a and a == before
+  require cookieheaders.headers(changes + added, incoming, now, size_limit) returns b and b == after
   require every change in added { change.cookie().name != cookie.name }
   claim rules.lines_for(before, cookie) == rules.lines_for(after, cookie)
 
@@ -225,10 +241,11 @@ proof fn savings_add_up(
   size_limit: Int,
 ) {
   require changes.size + clears.size <= 1 << 48, changes.size + chosen.size <= 1 << 48
-  require response.headers(changes, incoming, now, size_limit) returns a and a == keeping_all
-  require response.headers(changes + clears, incoming, now, size_limit) returns b
+  require cookieheaders.headers(changes, incoming, now, size_limit) returns a and a == keeping_all
+  require cookieheaders.headers(changes + clears, incoming, now, size_limit) returns b
     and b == losing_all
-  require response.headers(changes + chosen, incoming, now, size_limit) returns c and c == written
+  require cookieheaders.headers(changes + chosen, incoming, now, size_limit) returns c
+    and c == written
   require spec_are_measured(losses, clears, keeping_all, losing_all, incoming)
   require every loss in losses { spec_is_a_last(loss.clear, chosen) }
   require every change in chosen { spec_is_lost(change.cookie(), losses) }
@@ -250,6 +267,7 @@ proof fn savings_add_up(
     // The same clear is the cookie's last change in both calls.
     stays_last(loss.clear, changes, clears)
     stays_last(loss.clear, changes, chosen)
+    last_change_decides(loss.clear, changes + clears, changes + chosen, incoming, now, size_limit)
   }
 
   prove every cookie: Cookie {

@@ -6,9 +6,6 @@ import ./pieces { Layout }
 import ./request { Incoming }
 import ./rules
 
-// The largest cookie that RFC 6265 asks browsers to keep, counting its name, value and attributes.
-const browser_size_limit = 4096
-
 pub type Change = set(Cookie, Text) | clear(Cookie)
 
 pub fn Change.cookie(self) -> read Cookie {
@@ -41,58 +38,39 @@ pub ChangeError is Shown {
   }
 }
 
-pub fn headers(changes: [Change], incoming: Incoming, now: Moment, size_limit: Int) -> List<Text>
+// Writes the headers for changes that have been combined, so that each is to a different cookie.
+pub fn write(combined: [Change], incoming: Incoming, now: Moment, limit: Int) -> List<Text>
     fails ChangeError {
-  claim if succeeds { rules.only_moves_repeat(result, changes) }
-  claim if succeeds { rules.all_fit(result, min(size_limit, browser_size_limit)) }
+  proved require rules.cookies_differ(combined)
+
+  // Each change is carried out or refused by itself, and there are no other headers.
+  claim if succeeds {
+    every change in combined {
+      headers_for(change, incoming, now, limit) returns own
+        and rules.lines_for(result, change.cookie()) == own
+        and rules.carries_out(own, change, incoming, now)
+    }
+  }
+
+  claim if fails error {
+    any change in combined { headers_for(change, incoming, now, limit) fails error }
+  }
+
   claim if succeeds {
     every line in result {
-      any change in changes { rules.is_in_scope(line, change.cookie()) }
+      any change in combined { rules.belongs_to(line, change.cookie()) }
     }
   }
 
-  claim if succeeds {
-    every at, change in changes {
-      if rules.is_last(changes, at) {
-        rules.carries_out(rules.lines_for(result, change.cookie()), change, incoming, now)
-      }
-    }
-  }
+  claim if succeeds { rules.only_moves_repeat(result, combined) }
 
-  claim if succeeds { rules.all_agree(changes) }
-  claim if fails error {
-    rules.is_fair(error, changes, now, min(size_limit, browser_size_limit))
-  }
-
-  // Apart from conflicts, each cookie's last change is carried out or refused by itself.
-  claim if succeeds {
-    every at, change in changes {
-      if rules.is_last(changes, at) {
-        headers_for(change, incoming, now, min(size_limit, browser_size_limit)) returns own
-          and rules.lines_for(result, change.cookie()) == own
-      }
-    }
-  }
-
-  claim if fails and rules.all_agree(changes) {
-    any at, change in changes {
-      rules.is_last(changes, at)
-        and headers_for(change, incoming, now, min(size_limit, browser_size_limit)) fails _
-    }
-  }
-
-  limit = min(size_limit, browser_size_limit)
-  combined = combine(changes)
   var all = List<Text>()
   for at, change in combined {
     // A later cookie's headers never disturb an earlier one's.
     invariant every done in combined[..at] {
-      rules.carries_out(rules.lines_for(all, done.cookie()), done, incoming, now)
-    }
-
-    invariant every done in combined[..at] {
       headers_for(done, incoming, now, limit) returns own
         and rules.lines_for(all, done.cookie()) == own
+        and rules.carries_out(own, done, incoming, now)
     }
 
     invariant every later in combined[at..] { rules.lines_for(all, later.cookie()).is_empty() }
@@ -105,7 +83,7 @@ pub fn headers(changes: [Change], incoming: Incoming, now: Moment, size_limit: I
       rules.adds_to_one_cookie(all, added, change.cookie(), other.cookie())
     }
 
-    proof rules.adds_no_other_repeat(all, added, change, changes)
+    proof rules.adds_no_other_repeat(all, added, change, combined)
     all.append(added)
   }
 
@@ -126,12 +104,7 @@ pub fn combine(changes: [Change]) -> List<Change> {
     }
   }
 
-  claim if succeeds {
-    every at, kept in result {
-      every earlier in result[..at] { earlier.cookie().name != kept.cookie().name }
-    }
-  }
-
+  claim if succeeds { rules.cookies_differ(result) }
   claim succeeds == rules.all_agree(changes)
   claim if fails error {
     error.reason is :conflicting_declarations and any a in changes {

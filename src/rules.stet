@@ -50,6 +50,12 @@ pub spec fn is_last(changes: [Change], at: Int) -> Bool {
   }
 }
 
+pub spec fn cookies_differ(changes: [Change]) -> Bool {
+  every at, change in changes {
+    every earlier in changes[..at] { earlier.cookie().name != change.cookie().name }
+  }
+}
+
 // Whether the headers do what the change asks, clear the cookie under any former path, along
 // with each piece that they set, and do nothing else.
 pub spec fn carries_out(lines: [Text], change: Change, incoming: Incoming, now: Moment) -> Bool {
