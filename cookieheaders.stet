@@ -158,5 +158,27 @@ pub fn headers_within_budget(
     }
   }
 
-  budgeting.headers(changes, incoming, now, budget, expendable, size_limit)
+  keeping_all = headers(changes, incoming, now, size_limit)
+
+  // This runs even with room to spare, so that a mistake in the list shows on every request.
+  clears = expendable.map(cookie => Change.clear(cookie))
+  losing_all = headers(changes + clears, incoming, now, size_limit)
+
+  options = budgeting.Options.weigh(clears, keeping_all, losing_all, incoming)
+  needed = options.choose(budget)
+  chosen = needed.map(loss => loss.clear)
+
+  spec call = budgeting.Call { changes, clears, incoming, now, size_limit }
+  proof budgeting.choice_adds_up(call, options.losses, needed, chosen)
+
+  written = headers(changes + chosen, incoming, now, size_limit)
+  size = budgeting.expected_size(written, incoming)
+
+  // A visitor who is already over the budget has to be able to sign out.
+  if size > budget and size > budgeting.expected_size([], incoming) {
+    fail ChangeError { name: options.most_grown(changes, expendable), reason: :over_budget(size) }
+  }
+
+  given_up = chosen.map(clear => clear.cookie().name)
+  Budgeted { headers: written, given_up, expected_size: size }
 }

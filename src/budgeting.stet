@@ -1,14 +1,14 @@
-// Keeps the next request's Cookie header within a budget.
+// Works out which cookies to give up, to keep the next request's Cookie header within a budget.
 
 part budgeting_lemmas
 
-import ../cookieheaders
+import ../cookieheaders { headers }
 import ./budget_rules
 import ./declaration { Cookie }
 import ./header
 import ./pieces
 import ./request { Incoming, header_size }
-import ./response { Change, ChangeError }
+import ./response { Change }
 import ./rules
 
 pub data Budgeted {
@@ -24,134 +24,69 @@ pub data Budgeted {
 type Growth = Int where -(1 << 56) <= it <= 1 << 56
 
 // Giving up one cookie, and how much smaller that would make the next request's footprint.
-data Loss { clear: Change, saving: Int }
+pub data Loss { clear: Change, saving: Int }
 
-pub fn headers(
-  changes: [Change],
+// What a budget has to choose from.
+pub type Options {
+  // The cookies that could be given up, in the order listed.
+  pub readonly losses: List<Loss>,
+  // The next request's footprint if none is, and what each cookie adds to it.
+  footprint: Int,
+  if_kept: Growths,
+}
+
+// Compares the headers that keep every listed cookie with those that end with all of these clears.
+pub fn Options.weigh(
+  clears: [Change],
+  keeping_all: [Text],
+  losing_all: [Text],
   incoming: Incoming,
-  now: Moment,
-  budget: Int,
-  expendable: [Cookie],
-  size_limit: Int,
-) -> Budgeted fails ChangeError {
+) -> Options {
   claim if succeeds {
-    result.expected_size == budget_rules.expected_size(result.headers, incoming)
+    spec_are_measured(result.losses, clears, keeping_all, losing_all, incoming)
   }
 
+  claim if succeeds { spec_are_all_lost(clears, result.losses) }
   claim if succeeds {
-    budget_rules.is_allowed(result.expected_size, budget, incoming)
+    result.footprint == incoming.footprint + budget_rules.growth(keeping_all, incoming)
   }
-
-  claim if succeeds {
-    any all: List<Change> {
-      budget_rules.adds_clears(all, changes, result.given_up, expendable)
-        and cookieheaders.headers(all, incoming, now, size_limit) returns lines
-        and lines == result.headers
-    }
-  }
-
-  claim if succeeds
-      and cookieheaders.headers(changes, incoming, now, size_limit) returns unbudgeted
-      and budget_rules.expected_size(unbudgeted, incoming) <= budget {
-    result.headers == unbudgeted and result.given_up.is_empty()
-  }
-
-  claim if cookieheaders.headers(changes, incoming, now, size_limit) fails error { fails error }
-  claim every all: List<Change> {
-    if budget_rules.clears_list(all, changes, expendable)
-        and cookieheaders.headers(changes, incoming, now, size_limit) returns _ {
-      if cookieheaders.headers(all, incoming, now, size_limit) fails error {
-        fails error
-      } else if fails refusal {
-        budget_rules.is_overrun(refusal, changes, incoming, budget, expendable)
-      }
-    }
-  }
-
-  claim if succeeds
-      and cookieheaders.headers(changes, incoming, now, size_limit) returns unbudgeted {
-    every cookie in expendable {
-      if result.given_up.has(cookie.name) {
-        budget_rules.expected_size(
-          budget_rules.sparing(cookie, result.headers, unbudgeted),
-          incoming,
-        ) > budget
-      }
-    }
-  }
-
-  claim every all: List<Change> {
-    if budget_rules.clears_list(all, changes, expendable)
-        and cookieheaders.headers(changes, incoming, now, size_limit) returns _
-        and cookieheaders.headers(all, incoming, now, size_limit) returns lines
-        and budget_rules.is_allowed(budget_rules.expected_size(lines, incoming), budget, incoming) {
-      succeeds
-    }
-  }
-
-  keeping_all = cookieheaders.headers(changes, incoming, now, size_limit)
-
-  // This runs even with room to spare, so that a mistake in the list shows on every request.
-  clears = expendable.map(cookie => Change.clear(cookie))
-  losing_all = cookieheaders.headers(changes + clears, incoming, now, size_limit)
 
   // No two cookies share a header, so what one loss saves doesn't depend on the others.
   if_kept = Growths.of(keeping_all, incoming)
   if_lost = Growths.of(losing_all, incoming)
 
   // A cookie that's listed twice keeps its first place, but its last spelling, which is the one
-  // that was just checked against the limit.
+  // that was checked against the limit.
   losses = response.combine(clears)
     .map(clear => Loss { clear, saving: if_kept.get(clear.cookie()) - if_lost.get(clear.cookie()) })
 
-  needed = choose(losses, next_footprint(keeping_all, incoming), budget)
-  chosen = needed.map(loss => loss.clear)
-  proof fewer_clears_succeed(changes, clears, chosen, incoming, now, size_limit)
-  written = cookieheaders.headers(changes + chosen, incoming, now, size_limit)
-  size = Int(header_size(next_footprint(written, incoming)))
-
-  // The savings add up to the real difference, both for the chosen losses and for all of them.
   prove every at, clear in clears { spec_is_lost(clear.cookie(), losses) } by {
     has_a_last(clears, at)
   }
 
-  prove spec_are_measured(losses, clears, keeping_all, losing_all, incoming)
-  proof savings_add_up(
-    changes, clears, needed, chosen, keeping_all, losing_all, written, incoming, now, size_limit,
-  )
-  proof savings_add_up(
-    changes, clears, losses, clears, keeping_all, losing_all, losing_all, incoming, now, size_limit,
-  )
-
-  // A visitor who is already over the budget has to be able to sign out.
-  if size > budget and size > header_size(incoming.footprint) {
-    fail ChangeError { name: most_grown(changes, expendable, if_kept), reason: :over_budget(size) }
-  }
-
-  given_up = chosen.map(clear => clear.cookie().name)
-  Budgeted { headers: written, given_up, expected_size: size }
+  Options { losses, footprint: next_footprint(keeping_all, incoming), if_kept }
 }
 
-// Picks the losses that bring a footprint within the budget, or all that help if that can't be
+// Picks the losses that bring the next request within the budget, or all that help if that can't be
 // done.
-fn choose(losses: [Loss], footprint: i128, budget: Int) -> List<Loss> {
-  claim every loss in result { losses.has(loss) }
-  claim if header_size(footprint) <= budget { result.is_empty() }
-  claim if spec_names_differ(losses) { spec_names_differ(result) }
+pub fn Options.choose(self, budget: Int) -> List<Loss> {
+  claim every loss in result { @losses.has(loss) }
+  claim if header_size(@footprint) <= budget { result.is_empty() }
+  claim if spec_names_differ(@losses) { spec_names_differ(result) }
   claim every loss in result {
-    spec_is_over(footprint - spec_saved_by(result) + loss.saving, budget)
+    spec_is_over(@footprint - spec_saved_by(result) + loss.saving, budget)
   }
 
-  claim if spec_is_over(footprint - spec_saved_by(result), budget) {
-    spec_saved_by(result) >= spec_saved_by(losses)
+  claim if spec_is_over(@footprint - spec_saved_by(result), budget) {
+    spec_saved_by(result) >= spec_saved_by(@losses)
   }
 
-  var taken = List<Loss>(), left = footprint
-  for at, loss in losses {
-    invariant every other in taken { losses[..at].has(other) and other.saving > 0 }
-    invariant if spec_names_differ(losses) { spec_names_differ(taken) }
-    invariant left == footprint - spec_saved_by(taken)
-    invariant if spec_is_over(left, budget) { spec_saved_by(taken) >= spec_saved_by(losses[..at]) }
+  var taken = List<Loss>(), left: i128 = @footprint
+  for at, loss in @losses {
+    invariant every other in taken { @losses[..at].has(other) and other.saving > 0 }
+    invariant if spec_names_differ(@losses) { spec_names_differ(taken) }
+    invariant left == @footprint - spec_saved_by(taken)
+    invariant if spec_is_over(left, budget) { spec_saved_by(taken) >= spec_saved_by(@losses[..at]) }
 
     if header_size(left) > budget and loss.saving > 0 {
       taken.push(loss)
@@ -167,8 +102,8 @@ fn choose(losses: [Loss], footprint: i128, budget: Int) -> List<Loss> {
     }
 
     invariant if spec_names_differ(taken) { spec_names_differ(needed) }
-    invariant left == footprint - spec_saved_by(taken[..at]) - spec_saved_by(needed)
-    invariant if spec_is_over(left, budget) { left == footprint - spec_saved_by(taken) }
+    invariant left == @footprint - spec_saved_by(taken[..at]) - spec_saved_by(needed)
+    invariant if spec_is_over(left, budget) { left == @footprint - spec_saved_by(taken) }
 
     if header_size(left + loss.saving) <= budget { left += loss.saving } else { needed.push(loss) }
   }
@@ -177,12 +112,19 @@ fn choose(losses: [Loss], footprint: i128, budget: Int) -> List<Loss> {
 }
 
 // Names the changed cookie that adds the most and isn't expendable, or the first of several.
-fn most_grown(changes: [Change], expendable: [Cookie], growths: Growths) -> Text {
+pub fn Options.most_grown(self, changes: [Change], expendable: [Cookie]) -> Text {
   listed = Set.of(expendable.map(cookie => cookie.name))
   essential = changes.map(change => change.cookie()).filter(cookie => not listed.has(cookie.name))
-  cookie = essential.max_by(cookie => growths.get(cookie))
+  cookie = essential.max_by(cookie => @if_kept.get(cookie))
     else panic("an expendable cookie that grew would have been given up")
   cookie.name
+}
+
+// The size of the next Cookie header, once a browser has taken these headers.
+pub fn expected_size(lines: [Text], incoming: Incoming) -> Int {
+  claim result == budget_rules.expected_size(lines, incoming)
+
+  Int(header_size(next_footprint(lines, incoming)))
 }
 
 fn next_footprint(lines: [Text], incoming: Incoming) -> Int {

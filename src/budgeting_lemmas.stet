@@ -3,6 +3,35 @@
 
 part of budgeting
 
+// The arguments of one call of `headers_within_budget`, with a clear for each listed cookie. Only
+// proofs make one.
+pub data Call {
+  changes: List<Change>,
+  clears: List<Change>,
+  incoming: Incoming,
+  now: Moment,
+  size_limit: Int,
+}
+
+// The most items that a list can hold. A proof's lists have no such limit, so a lemma has to say
+// that one fits before it gives it to `headers`.
+const max_list_size = 1 << 48
+
+// What `headers` writes for the changes and then the added ones, if it returns.
+pub spec fn Call.spec_headers(self, added: [Change]) -> [Text]? {
+  if @changes.size + added.size <= max_list_size
+      and headers(@changes + added, @incoming, @now, @size_limit) returns lines {
+    return lines
+  }
+
+  none
+}
+
+pub spec fn Call.spec_refuses(self, added: [Change]) -> Bool {
+  @changes.size + added.size <= max_list_size
+    and headers(@changes + added, @incoming, @now, @size_limit) fails _
+}
+
 // Whether this is the last change to its cookie.
 spec fn spec_is_a_last(change: Change, changes: [Change]) -> Bool {
   any at, other in changes { rules.is_last(changes, at) and other == change }
@@ -14,26 +43,16 @@ proof fn stays_last(change: Change, earlier: [Change], later: [Change]) {
 }
 
 // Each cookie's last change has already been accepted, by one of the two earlier calls.
-proof fn fewer_clears_succeed(
-  changes: [Change],
-  clears: [Change],
-  chosen: [Change],
-  incoming: Incoming,
-  now: Moment,
-  size_limit: Int,
-) {
-  require changes.size + clears.size <= 1 << 48
-  require cookieheaders.headers(changes, incoming, now, size_limit) returns _
-  require cookieheaders.headers(changes + clears, incoming, now, size_limit) returns _
-  require every change in chosen { spec_is_a_last(change, clears) }
-  claim if changes.size + chosen.size <= 1 << 48 {
-    not (cookieheaders.headers(changes + chosen, incoming, now, size_limit) fails _)
-  }
+proof fn fewer_clears_succeed(call: Call, chosen: [Change]) {
+  require call.spec_headers([]) is not none, call.spec_headers(call.clears) is not none
+  require every change in chosen { spec_is_a_last(change, call.clears) }
+  claim not call.spec_refuses(chosen)
 }
 
 spec fn spec_saved_by(losses: [Loss]) -> Int { losses.sum(loss => loss.saving) }
 
-spec fn spec_is_over(footprint: Int, budget: Int) -> Bool { max(footprint - 2, 0) > budget }
+// A footprint counts a separator for each part, and the header's last part has none.
+spec fn spec_is_over(footprint: Int, budget: Int) -> Bool { max(footprint - "; ".size, 0) > budget }
 
 spec fn spec_names_differ(losses: [Loss]) -> Bool {
   every at in 0..losses.size {
@@ -65,6 +84,10 @@ spec fn spec_are_measured(
 
 spec fn spec_is_lost(cookie: Cookie, losses: [Loss]) -> Bool {
   any loss in losses { loss.clear.cookie().name == cookie.name }
+}
+
+spec fn spec_are_all_lost(clears: [Change], losses: [Loss]) -> Bool {
+  every clear in clears { spec_is_lost(clear.cookie(), losses) }
 }
 
 spec fn spec_are_owned(lines: [Text], changes: [Change]) -> Bool {
@@ -185,27 +208,19 @@ proof fn last_change_decides(
   size_limit: Int,
 ) {
   require spec_is_a_last(change, a), spec_is_a_last(change, b)
-  claim if cookieheaders.headers(a, incoming, now, size_limit) returns first
-      and cookieheaders.headers(b, incoming, now, size_limit) returns second {
+  claim if headers(a, incoming, now, size_limit) returns first
+      and headers(b, incoming, now, size_limit) returns second {
     rules.lines_for(first, change.cookie()) == rules.lines_for(second, change.cookie())
   }
 }
 
 // Changes to other cookies don't alter a cookie's headers.
-proof fn is_unaffected(
-  cookie: Cookie,
-  changes: [Change],
-  added: [Change],
-  before: [Text],
-  after: [Text],
-  incoming: Incoming,
-  now: Moment,
-  size_limit: Int,
-) {
-  require changes.size + added.size <= 1 << 48
-  require cookieheaders.headers(changes, incoming, now, size_limit) returns a and a == before
-  require cookieheaders.headers(changes + added, incoming, now, size_limit) returns b and b == after
+proof fn is_unaffected(cookie: Cookie, call: Call, added: [Change], before: [Text], after: [Text]) {
+  spec changes = call.changes
+
+  require call.spec_headers([]) == some(before), call.spec_headers(added) == some(after)
   require every change in added { change.cookie().name != cookie.name }
+
   claim rules.lines_for(before, cookie) == rules.lines_for(after, cookie)
 
   if changes.find_last_where(change => change.cookie().name == cookie.name) is some(last) {
@@ -227,38 +242,43 @@ proof fn goes_by_name(lines: [Text], a: Cookie, b: Cookie) {
   claim rules.lines_for(lines, a) == rules.lines_for(lines, b)
 }
 
-// Adding the clears of some losses saves just what they say, and sparing one gives that back.
+// Whether the losses save just what they say, and sparing one gives that back.
+spec fn spec_save_as_measured(
+  losses: [Loss],
+  before: [Text],
+  after: [Text],
+  incoming: Incoming,
+) -> Bool {
+  growth = budget_rules.growth(after, incoming)
+  budget_rules.growth(before, incoming) == growth + spec_saved_by(losses) and every loss in losses {
+    every cookie: Cookie {
+      if cookie.name == loss.clear.cookie().name {
+        budget_rules.growth(budget_rules.sparing(cookie, after, before), incoming)
+          == growth + loss.saving
+      }
+    }
+  }
+}
+
+// Adding the clears of some losses saves what was measured with all of them.
 proof fn savings_add_up(
-  changes: [Change],
-  clears: [Change],
+  call: Call,
   losses: [Loss],
   chosen: [Change],
   keeping_all: [Text],
   losing_all: [Text],
   written: [Text],
-  incoming: Incoming,
-  now: Moment,
-  size_limit: Int,
 ) {
-  require changes.size + clears.size <= 1 << 48, changes.size + chosen.size <= 1 << 48
-  require cookieheaders.headers(changes, incoming, now, size_limit) returns a and a == keeping_all
-  require cookieheaders.headers(changes + clears, incoming, now, size_limit) returns b
-    and b == losing_all
-  require cookieheaders.headers(changes + chosen, incoming, now, size_limit) returns c
-    and c == written
+  spec (changes, clears) = (call.changes, call.clears)
+  spec (incoming, now, size_limit) = (call.incoming, call.now, call.size_limit)
+
+  require call.spec_headers([]) == some(keeping_all), call.spec_headers(clears) == some(losing_all)
+  require call.spec_headers(chosen) == some(written)
   require spec_are_measured(losses, clears, keeping_all, losing_all, incoming)
   require every loss in losses { spec_is_a_last(loss.clear, chosen) }
-  require every change in chosen { spec_is_lost(change.cookie(), losses) }
-  claim budget_rules.growth(keeping_all, incoming)
-    == budget_rules.growth(written, incoming) + spec_saved_by(losses)
-  claim every loss in losses {
-    every cookie: Cookie {
-      if cookie.name == loss.clear.cookie().name {
-        budget_rules.growth(budget_rules.sparing(cookie, written, keeping_all), incoming)
-          == budget_rules.growth(written, incoming) + loss.saving
-      }
-    }
-  }
+  require spec_are_all_lost(chosen, losses)
+
+  claim spec_save_as_measured(losses, keeping_all, written, incoming)
 
   prove every loss in losses {
     rules.lines_for(written, loss.clear.cookie())
@@ -275,7 +295,7 @@ proof fn savings_add_up(
       rules.lines_for(keeping_all, cookie) == rules.lines_for(written, cookie)
     }
   } by {
-    is_unaffected(cookie, changes, chosen, keeping_all, written, incoming, now, size_limit)
+    is_unaffected(cookie, call, chosen, keeping_all, written)
   }
 
   differ_by(losses, keeping_all, written, changes + chosen, incoming)
@@ -295,5 +315,30 @@ proof fn savings_add_up(
     )
     goes_by_name(written, cookie, loss.clear.cookie())
     goes_by_name(keeping_all, cookie, loss.clear.cookie())
+  }
+}
+
+// The chosen clears are accepted, and the savings add up to the real difference, both for the
+// chosen losses and for all of them.
+pub proof fn choice_adds_up(call: Call, losses: [Loss], needed: [Loss], chosen: [Change]) {
+  spec keeping_all = call.spec_headers([]) else []
+  spec losing_all = call.spec_headers(call.clears) else []
+
+  require call.spec_headers([]) is not none, call.spec_headers(call.clears) is not none
+  require spec_are_measured(losses, call.clears, keeping_all, losing_all, call.incoming)
+  require spec_are_all_lost(call.clears, losses)
+  require spec_names_differ(needed), every loss in needed { losses.has(loss) }
+  require chosen == needed.map(loss => loss.clear)
+
+  claim not call.spec_refuses(chosen)
+  claim spec_save_as_measured(losses, keeping_all, losing_all, call.incoming)
+  claim if call.spec_headers(chosen) is some(written) {
+    spec_save_as_measured(needed, keeping_all, written, call.incoming)
+  }
+
+  fewer_clears_succeed(call, chosen)
+  savings_add_up(call, losses, call.clears, keeping_all, losing_all, losing_all)
+  if call.spec_headers(chosen) is some(written) {
+    savings_add_up(call, needed, chosen, keeping_all, losing_all, written)
   }
 }
