@@ -37,6 +37,7 @@ pub fn expiry(lifetime: Lifetime, now: Moment) -> Expiry {
 
   // Max-Age works even if the browser's clock is wrong, and Expires is for clients that lack it.
   max_age = min(seconds, longest_max_age)
+  prove decimal(max_age).size <= 10
   :alive("; Max-Age={max_age}; Expires={time.format_http(Moment.from_seconds(end))}")
 }
 
