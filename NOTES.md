@@ -42,20 +42,11 @@ These are the ones that neither SPEC.md nor README.md gives.
 - Deletions aren't capped, since a cap could leave real pieces. So a client's forged pieces can turn
   an 8 KB request into 110 KB of headers, and a forged index adds up to 255 headers, about 25 KB. A
   former path doubles these, to 220 KB and to 510 headers, about 50 KB.
-- Without `max_pieces`, stale pieces also stay when another response lands first, and when a client
-  cuts its Cookie header short, as curl does at 8 KB.
-- Without `max_pieces`, only a budget limits a value's size. 1 MB takes 248 cookies, which is more than
-  a browser keeps for a site, so it may evict others.
-- Changes to one name under two scopes are refused, so to move a cookie to another domain, clear the
-  old declaration in one call of `headers` and set the new in another.
 
 ### Reading
 - A sent name with any byte beside it but a space or a tab is another name, which no header removes.
 - Any ASCII whitespace around a sent content is ignored. Quotes around a content are part of it.
 - A missing piece is reported before an ambiguous piece.
-- Pieces with no index read as `:incomplete(0)`.
-- If a request carries one name from two scopes, their pieces can't be told apart. A value may then
-  read as `:ambiguous` or `:damaged`, even with `:keep_first`, and even if it has lost a piece.
 
 ### Budgets
 - In a request's size, whitespace beside a pair's `=` counts. A part with no `=` has no name, so no

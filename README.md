@@ -1,28 +1,36 @@
 # cookieheaders
 
-A Stet package that writes the `Set-Cookie` headers that bring a browser's cookies to a desired state.
-It combines the changes that an application's parts ask for, splits large values into numbered pieces,
-deletes pieces that are no longer needed, and reassembles values from a later request. It does no
-input or output, and needs no permissions. Your Stet server has to give it the Cookie header, and send
-the headers that it returns. **The standard HTTP server only allows that with opt-outs,** as shown
-[below](#in-the-standard-http-server).
+This Stet package writes the `Set-Cookie` headers that bring a browser's cookies to the state that you
+want. Use it when several parts of a web application change cookies in one response, or when a value can
+be too large for one cookie. It combines the changes, splits large values into numbered pieces, deletes
+pieces that are no longer needed, and puts values back together from a later request.
 
-Add it with `stet add PATH-TO-THIS-FOLDER local/cookieheaders`.
+It does no input or output, and needs no permissions. Your server gives it the Cookie header, and sends
+the headers that it returns. **Stet's standard HTTP server only allows that with opt-outs,** as shown
+[below](#in-the-standard-http-server). Read the [limits](#limits) before you keep a secret or a large
+value in a cookie.
+
+## Getting started
+
+Make a program with `stet new shop tool empty`. In its folder, run
+`stet add PATH-TO-THIS-FOLDER local/cookieheaders`, replace src/main.stet with the following, and
+`stet run` it.
 
 ```stet
 import local/cookieheaders { Attributes, Change, Cookie, Incoming }
 
 fn main() {
-  cart = Cookie.declare("cart", Attributes { path: "/shop", lifetime: :lasting(24h) })
+  cart = Cookie.declare("cart", Attributes { path: "/shop" })
   notice = Cookie.declare("notice")
 
-  // Pass the request's Cookie header. This one has lost cart.2.
-  incoming = Incoming.parse("notice=saved; cart=^2^b879e83a5038a569; cart.1=tea%2C%20")
+  // Pass the request's Cookie header. In this one, the cart is in two pieces.
+  incoming =
+    Incoming.parse("notice=saved; cart=^2^b879e83a5038a569; cart.1=tea%2C%20; cart.2=scones")
   match incoming.read(cart) {
-    :complete(value) => Console.print("the cart holds {value}")
-    :absent => Console.print("there's no cart")
-    :incomplete(number) => Console.print("piece {number} is missing")
-    :damaged | :ambiguous => Console.print("the cart can't be read")
+    :complete(value) => Console.print("The cart holds {value}.")
+    :absent => Console.print("There's no cart.")
+    :incomplete(number) => Console.print("Piece {number} is missing.")
+    :damaged | :ambiguous => Console.print("The cart can't be read.")
   }
 
   // Each part of the application adds its changes. The last one to each cookie wins.
@@ -30,11 +38,20 @@ fn main() {
   changes.push(:set(cart, "green tea"))
   changes.push(:clear(notice))
 
-  // This sets cart, and deletes cart.1, cart.2 and notice.
   for header in cookieheaders.headers(changes, incoming, Clock.now()) {
     Console.print("Set-Cookie: {header}")
   }
 }
+```
+
+The new value fits in one cookie, so the old pieces are deleted. It prints:
+
+```text
+The cart holds tea, scones.
+Set-Cookie: cart=green%20tea; Path=/shop; SameSite=Lax; Secure; HttpOnly
+Set-Cookie: cart.1=; Max-Age=0; Expires=Thu, 01 Jan 1970 00:00:00 GMT; Path=/shop; SameSite=Lax; Secure; HttpOnly
+Set-Cookie: cart.2=; Max-Age=0; Expires=Thu, 01 Jan 1970 00:00:00 GMT; Path=/shop; SameSite=Lax; Secure; HttpOnly
+Set-Cookie: notice=; Max-Age=0; Expires=Thu, 01 Jan 1970 00:00:00 GMT; Path=/; SameSite=Lax; Secure; HttpOnly
 ```
 
 Call `headers` once for each response. demo/main.stet is another program to start from.
@@ -59,14 +76,24 @@ contradictions:
 - Named `__Host-…`, with a domain, or with a path or former path other than `/`.
 - Named `__Http-…` or `__Host-Http-…`, but not HTTP-only.
 
-It doesn't know your site's address. A browser silently drops a cookie whose domain doesn't cover the
-host that set it, or is a public suffix such as `com`.
+## Reading a value
+
+`Incoming.parse` takes the request's Cookie header, and never fails. `incoming.read(cookie)` then returns
+one of these:
+
+| Reading | What it means |
+|-|-|
+| `:complete(value)` | This is the value that the browser sent |
+| `:absent` | The browser sent neither the cookie nor any of its pieces |
+| `:incomplete(number)` | This piece of a split value is missing. The number is 0 if it's the index |
+| `:damaged` | The value can't be decoded, or its pieces don't belong together |
+| `:ambiguous` | A name was sent twice with different contents. To read the first, pass `:keep_first` to `Incoming.parse` |
 
 ## Writing headers
 
 `headers(changes, incoming, now, size_limit = 4096)` returns the headers' values. The limit counts the
-name, value and attributes, but not `Set-Cookie: `. It fails with a `ChangeError`, which has the
-cookie's `name` and a `reason`:
+name, value and attributes, but not `Set-Cookie: `. A limit above 4096 acts as 4096, since browsers may
+drop larger cookies. The call fails with a `ChangeError`, which has the cookie's `name` and a `reason`:
 
 | Reason | When |
 |-|-|
@@ -83,7 +110,7 @@ cookie at once. Expires still has the date that was asked for.
 
 Values are percent-encoded. One that doesn't fit goes in `cart.1`, `cart.2` and so on, and `cart` holds
 an index: the number of pieces and a checksum. The checksum makes a mix of two values read as
-`:damaged`. It's no signature, so sign or encrypt whatever a visitor mustn't forge.
+`:damaged`.
 
 Declare `max_pieces` for a cookie that can grow large, if either of these applies:
 - **It may be changed by a request that doesn't carry it,** such as one outside its path or from another
@@ -103,11 +130,17 @@ import local/cookieheaders { Attributes, Cookie, Incoming }
 fn main() {
   sid = Cookie.declare("sid", Attributes { path: "/", former_path: "/shop" })
 
-  // This sets sid under /, and deletes it under /shop.
   for header in cookieheaders.headers([:set(sid, "bob")], Incoming.parse("sid=ann"), Clock.now()) {
     Console.print("Set-Cookie: {header}")
   }
 }
+```
+
+This sets sid under /, and deletes it under /shop:
+
+```text
+Set-Cookie: sid=bob; Path=/; SameSite=Lax; Secure; HttpOnly
+Set-Cookie: sid=; Max-Age=0; Expires=Thu, 01 Jan 1970 00:00:00 GMT; Path=/shop; SameSite=Lax; Secure; HttpOnly
 ```
 
 Whenever the cookie is set, cleared or given up, its headers are followed by those that would clear it
@@ -119,13 +152,7 @@ too, so the new value reads back whatever the old one was.
   headers instead. That's when they differ only in letter case, in slashes at the end, or in both, as
   /shop and `/Shop/` do. curl takes those as one path, so a later deletion would remove the new value.
 - A former path that's exactly the path is accepted, and adds no headers.
-- The jar file of curl 7.88.1 (`-b jar -c jar`) keeps only a response's last deletion. So there a moved
-  cookie's sign-out doesn't stick, and a split value's old copy partly stays. Its in-memory jar is right.
-- **If the old value may have had pieces, declare `max_pieces` too.** A request from outside the former
-  path doesn't show them, so those higher than the new value's stay, until a change that sees them.
-  **They take room that a budget can't see:** if 9,000 letters are replaced by 5,000, the expected size
-  is 5,033 bytes, but a request within the former path has 5,943. They're never read as part of a
-  value, though they make a cleared cookie read as `:incomplete(0)` there.
+- If the old value may have had pieces, declare `max_pieces` too. The [limits](#limits) say why.
 
 ## Keeping the next request within a budget
 
@@ -147,18 +174,23 @@ fn main() {
   // A real budget is a little under your server's limit, such as 8000.
   answer = headers_within_budget(changes, incoming, Clock.now(), 33, expendable)
 
-  // This sets cart and deletes seen, which leaves room for tip. The size is 24.
   for header in answer.headers { Console.print("Set-Cookie: {header}") }
   Console.print("gave up {answer.given_up}, and expect {answer.expected_size} bytes")
 }
 ```
 
+Deleting seen makes enough room, so tip is kept:
+
+```text
+Set-Cookie: cart=tea; Path=/; SameSite=Lax; Secure; HttpOnly
+Set-Cookie: seen=; Max-Age=0; Expires=Thu, 01 Jan 1970 00:00:00 GMT; Path=/; SameSite=Lax; Secure; HttpOnly
+gave up ["seen"], and expect 24 bytes
+```
+
 **Counting.** A request's size counts every part between semicolons that isn't empty, without the
 whitespace at its ends, plus two bytes between parts. That includes repeats, malformed parts and other
 applications' cookies. For the expected size, each header removes the shortest sent pair of its name
-that's left, if any, and each that sets adds its `name=content` as written, whatever its scope. **This
-can't see cookies that weren't sent, or tell which scope a sent one has,** so leave room for any that
-only other paths or hosts get.
+that's left, if any, and each that sets adds its `name=content` as written, whatever its scope.
 
 **Giving up** a cookie is a `:clear` of it after your changes, so it goes with its pieces, even if this
 response set it.
@@ -240,9 +272,58 @@ A form on another site still can't post to it. The sample reads just the first C
 in front has to join those of an HTTP/2 request. If you don't need split values, former paths or
 budgets, the server's own `http.Cookie` needs no opt-out.
 
-## What's proved
+## Limits
 
-The proofs are about the text of the headers. What a browser does with them is only tested.
+**Values**
+- A checksum is no signature, so sign or encrypt whatever a visitor mustn't forge.
+- Only a split value has a checksum, so an unsplit one that's cut short can read as complete.
+- **Without `max_pieces`, signing out from outside a cookie's path leaves every piece of a split secret
+  in the browser.** Only the index goes. The cookie then reads as `:incomplete(0)`, but its pieces are
+  still sent, until a change that sees them. Pieces also stay when SameSite holds the cookie back, when
+  another response lands first, and when a client cuts its Cookie header short, as curl does at 8 KB.
+- Without `max_pieces`, only a budget limits a value's size. 1 MB takes 248 cookies, which is more than
+  a browser keeps for a site, so it may evict others.
+
+**Scopes and moves**
+- The package doesn't know your site's address. A browser silently drops a cookie whose domain doesn't
+  cover the host that set it, or is a public suffix such as `com`.
+- If a request carries one name from two scopes, their pieces can't be told apart. A value may then read
+  as `:ambiguous` or `:damaged`, even with `:keep_first`, and even if it has lost a piece.
+- Deletions under a former path have the cookie's present attributes, so they can miss an old copy whose
+  `domain` or `partitioned` was different. To move a cookie to another domain, clear the old declaration
+  in one call of `headers`, and set the new one in another.
+- A request from outside the former path doesn't show the old pieces. So without `max_pieces`, those
+  higher than the new value's stay, until a change that sees them. They're never read as part of a value,
+  though they make a cleared cookie read as `:incomplete(0)` there.
+
+**Budgets**
+- **A budget can't see cookies that weren't sent, or tell which scope a sent one has.** The real size can
+  then be over it, so leave room for any cookies that only other paths or hosts get.
+- That includes old pieces that stay under a former path. If 9,000 letters are replaced by 5,000 from
+  outside it, the expected size is 5,033 bytes, but a request within the former path has 5,943.
+- A budget that can't be met still gives up every listed cookie that saves room, on each response.
+
+**Clients**
+- curl 7.88.1 takes only a response's first 50 cookie headers, and Python's client refuses a response
+  with over 100 headers. So **a `max_pieces` of 49, or 24 with a former path, can undo a later sign-out
+  in that response.**
+- curl takes names that differ only in case as one cookie.
+- The jar file of curl 7.88.1 (`-b jar -c jar`) keeps only a response's last deletion. So there a moved
+  cookie's sign-out doesn't stick, and a split value's old copy partly stays. Its in-memory jar is right.
+
+## What's proved, and what's only tested
+
+The compiler proves that every header fits the size limit, and has the scope that its cookie was declared
+with, or is a deletion under its former path. It proves that a change deletes every unneeded piece that
+it can know of, that a missing piece is never overlooked, and that contradictory attributes are refused.
+It also proves that a value reads back exactly if the browser obeys the headers, and that a budget gives
+up only listed cookies, and none needlessly.
+
+Those proofs are about the text of the headers. What a browser does with them is only tested, against a
+model of a browser and never a real one. So are the checksum's power to catch a mix of two values, which
+names and paths are well-formed, and which cookies a budget chooses. The two lists below have the details.
+
+### What's proved
 
 **Of every call of `headers`** (cookieheaders.stet and proved.stet, in the terms of src/rules.stet):
 - No header is longer than the limit, or than 4096 bytes.
@@ -259,9 +340,8 @@ The proofs are about the text of the headers. What a browser does with them is o
   sent index that isn't ambiguous and lists up to 255.
 - If the cookie has a different former path, its name is deleted there, then each piece that's set, in
   rising order, and then just its higher known pieces. That includes all that a clear under that path
-  would write. These deletions come together, before or after the cookie's other headers. **They have
-  the cookie's present domain and protections,** so they can miss an old copy whose `domain` or
-  `partitioned` was different.
+  would write. These deletions come together, before or after the cookie's other headers. They have
+  the cookie's present domain and protections.
 - Conflicting declarations are always refused.
 - A refusal names a changed cookie, for one of these causes. For the last two, just where refusal
   begins is only tested.
@@ -272,8 +352,7 @@ The proofs are about the text of the headers. What a browser does with them is o
 
 **Of every call of `headers_within_budget`** (cookieheaders.stet, in the terms of src/budget_rules.stet):
 - The expected size is counted as above, from the text of the request and of the returned headers. It's
-  within the budget, or no larger than the request's. The real size can be larger, if the browser has
-  cookies that it didn't send, or one of the same name under another scope.
+  within the budget, or no larger than the request's.
 - The headers are those that `headers` writes for the changes and then a clear of each cookie given up,
   and those are all listed. So all that's proved of `headers`, above and below, holds of them too.
 - No cookie is given up needlessly: keeping any one of them would put the size over the budget. If
@@ -308,7 +387,7 @@ The proofs are about the text of the headers. What a browser does with them is o
 - The package's own code never reads out of bounds, and its arithmetic never overflows. The exception
   is a budget's running totals, which are checked on every call instead.
 
-## What's only tested
+### What's only tested
 
 - That a browser does with the headers what those proofs suppose, and so ends up with the last value
   of each cookie and nothing else. tests/ plays generated visits, evictions, overlapping responses,
@@ -326,4 +405,4 @@ The proofs are about the text of the headers. What a browser does with them is o
   would be, with the same reason.
 - That a value is split only when it must be, how many pieces it needs, the smallest limit that's
   accepted, the order of deleted known pieces, and that of different cookies' headers.
-- That the server above runs as shown. test/readme_server.py builds it from this page.
+- That the examples and the server above run as shown. The scripts in test/ build them from this page.
