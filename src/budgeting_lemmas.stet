@@ -284,8 +284,10 @@ proof fn savings_add_up(
     rules.lines_for(written, loss.clear.cookie())
       == rules.lines_for(losing_all, loss.clear.cookie())
   } by {
-    // The same clear is the cookie's last change in both calls.
+    // This clear is the cookie's last change when every listed cookie is lost.
     stays_last(loss.clear, changes, clears)
+
+    // It's also the last when just the chosen ones are.
     stays_last(loss.clear, changes, chosen)
     last_change_decides(loss.clear, changes + clears, changes + chosen, incoming, now, size_limit)
   }
